@@ -1,0 +1,71 @@
+// The dates on which something weekly, such as a block, takes place.
+import time { Date }
+
+pub table Weekday | label: Str {
+  monday          | "Mon"
+  tuesday         | "Tue"
+  wednesday       | "Wed"
+  thursday        | "Thu"
+  friday          | "Fri"
+  saturday        | "Sat"
+  sunday          | "Sun"
+}
+
+pub fn Weekday.of_date(date: Date) -> Weekday { Weekday.all[date.weekday() - 1] }
+
+// Which of a month's Mondays, say, a date is. A fourth or a fifth may also be the last.
+pub table WeekOfMonth | label: Str {
+  first               | "1"
+  second              | "2"
+  third               | "3"
+  fourth              | "4"
+  fifth               | "5"
+  last                | "last"
+}
+
+fn WeekOfMonth.has(self, date: Date) -> Bool {
+  if self is :last {
+    return date.day + 7 > time.days_in_month(date.year, date.month)
+  }
+
+  (date.day - 1) / 7 == Int(self)
+}
+
+pub type Weeks =
+  | all
+  | of_month(List<WeekOfMonth>)
+  | alternate(anchor: Date)  // every other week, from the first such weekday on or after the anchor
+
+fn Weeks.has(self, date: Date) -> Bool {
+  match self {
+    :all => true
+    :of_month(weeks) => weeks.any(week => week.has(date))
+    :alternate(anchor) => time.days_between(anchor, date).floor_mod(14) < 7
+  }
+}
+
+// `first` and `last` are inclusive, and none means that there's no such limit.
+pub data Recurrence {
+  weekday: Weekday,
+  weeks: Weeks = :all,
+  first: Date? = none,
+  last: Date? = none,
+}
+
+pub fn Recurrence.has(self, date: Date) -> Bool {
+  Weekday.of_date(date) == @weekday
+    and (@first else date) <= date <= (@last else date)
+    and @weeks.has(date)
+}
+
+pub fn Recurrence.has_ended_by(self, date: Date) -> Bool { @last is some(last) and last <= date }
+
+pub Recurrence is Shown {
+  fn text(self) -> Text {
+    match @weeks {
+      :all => "{@weekday.label}"
+      :of_month(weeks) => "{@weekday.label} (week {weeks.map(week => week.label).join(", ")})"
+      :alternate(_) => "{@weekday.label} (alternate)"
+    }
+  }
+}
