@@ -1,0 +1,131 @@
+// One room on one day: what each of its minutes went to.
+//
+// A RoomDay knows nothing of releases or calibration, so neither can take a minute's credit away.
+import ./span { Minute, Span, covers }
+
+// One occurrence of a surgeon's block.
+pub data Session { surgeon: Text, span: Span }
+
+// The time from a patient's entry to their exit.
+pub data Case { surgeon: Text?, span: Span }
+
+pub type Activity = in_block | spillover | turnover | idle
+
+pub type Clash =
+  | sessions_overlap(Span, Span)
+  | cases_overlap(Span, Span)
+  | session_while_closed(Span)
+
+pub Clash is Shown {
+  fn text(self) -> Text {
+    match self {
+      :sessions_overlap(a, b) => "the blocks {a} and {b} overlap"
+      :cases_overlap(a, b) => "the cases {a} and {b} overlap"
+      :session_while_closed(span) => "the block {span} runs outside the room's opening hours"
+    }
+  }
+}
+
+pub type RoomDay {
+  pub readonly hours: List<Span>,
+  pub readonly sessions: List<Session>,
+  pub readonly cases: List<Case>,
+  pub readonly turnover_allowance: Minute,
+}
+  claim every i in 0..@cases.size {
+    every j in 0..i { @cases[j].span.end <= @cases[i].span.start }
+  }
+
+// Takes its lists in any order. A case with no surgeon goes to the one whose session it overlaps
+// most, if there is one.
+pub fn RoomDay.new(
+  take hours: List<Span>,
+  sessions: [Session],
+  cases: [Case],
+  turnover_allowance: Minute,
+) -> RoomDay {
+  ordered_sessions = sessions.sorted_by(session => session.span.start)
+  if first_overlap(ordered_sessions.map(session => session.span)) is some((a, b)) {
+    fail Clash.sessions_overlap(a, b)
+  }
+
+  for session in ordered_sessions {
+    for minute in session.span.start..session.span.end {
+      if not covers(hours, minute) { fail Clash.session_while_closed(session.span) }
+    }
+  }
+
+  ordered_cases = cases.sorted_by(case => case.span.start).map(case => Case {
+    surgeon: case.surgeon else likeliest_surgeon(ordered_sessions, case.span),
+    span: case.span,
+  })
+
+  if first_overlap(ordered_cases.map(case => case.span)) is some((a, b)) {
+    fail Clash.cases_overlap(a, b)
+  }
+
+  RoomDay { hours, sessions: ordered_sessions, cases: ordered_cases, turnover_allowance }
+}
+
+// Returns the first two neighbors of which one starts before the other has ended.
+fn first_overlap(spans: [Span]) -> (Span, Span)? {
+  claim if result is none {
+    every i in 0..spans.size {
+      every j in 0..i { spans[j].end <= spans[i].start }
+    }
+  }
+
+  for next in 1..spans.size {
+    invariant every i in 0..min(next, spans.size) {
+      every j in 0..i { spans[j].end <= spans[i].start }
+    }
+
+    if spans[next].start < spans[next - 1].end { return (spans[next - 1], spans[next]) }
+  }
+
+  none
+}
+
+// A tie goes to the earlier session, which is the one that the case began in.
+fn likeliest_surgeon(sessions: [Session], span: Span) -> Text? {
+  best = try sessions.max_by(session => session.span.overlap(span))
+  if best.span.overlap(span) > 0 { best.surgeon } else { none }
+}
+
+// Says whether the minute is in a block of the case's own surgeon.
+fn RoomDay.is_own_time(self, case: Case, minute: Int) -> Bool {
+  @sessions.any(session => session.span.has(minute) and case.surgeon == session.surgeon)
+}
+
+// Says whether the minute is credited turnover between two cases that follow each other.
+fn RoomDay.is_turnover(self, before: Case, after: Case, minute: Int) -> Bool {
+  before.span.end <= minute < after.span.start
+    and minute < before.span.end + @turnover_allowance
+    and before.surgeon == after.surgeon
+    and @is_own_time(before, minute)
+}
+
+pub fn RoomDay.activity(self, minute: Int) -> Activity {
+  // A minute is in use exactly when a patient is in the room.
+  claim (result is :in_block | :spillover) == any case in @cases { case.span.has(minute) }
+  claim (result is :in_block)
+    == any case in @cases { case.span.has(minute) and @is_own_time(case, minute) }
+  claim (result is :turnover)
+    == any i in 1..@cases.size { @is_turnover(@cases[i - 1], @cases[i], minute) }
+
+  started = @cases.partition_point(case => case.span.start <= minute)
+  if started == 0 { return :idle }
+  latest = @cases[started - 1]
+  if latest.span.has(minute) {
+    return if @is_own_time(latest, minute) { :in_block } else { :spillover }
+  }
+
+  if started < @cases.size and @is_turnover(latest, @cases[started], minute) { return :turnover }
+  :idle
+}
+
+// Returns how much of a case is outside its surgeon's blocks, whether or not the room is open.
+pub fn RoomDay.spillover_of(self, case: Case) -> Int {
+  own_sessions = @sessions.filter(session => case.surgeon == session.surgeon)
+  case.span.length() - own_sessions.sum(session => Int(session.span.overlap(case.span)))
+}
