@@ -1,0 +1,155 @@
+// How well block time was used, and the score for it.
+import ./day { RoomDay, Session }
+import ./span { Span, covers }
+
+// A surgeon gave back their block time within `span`, this many days ahead.
+pub data Notice { surgeon: Text, span: Span, days_ahead: Int }
+
+// What may keep a room's unused minutes on one day from counting against its surgeons.
+pub data Excuses { calibrations: List<Span>, notices: List<Notice>, days_required: Int }
+
+fn Excuses.is_released(self, surgeon: Str, minute: Int) -> Bool {
+  @notices.any(notice => {
+    notice.surgeon == surgeon and notice.span.has(minute) and notice.days_ahead >= @days_required
+  })
+}
+
+type Mark = used | turnover | calibration | released | unused
+
+// Credit comes before excuses. If an excuse could take a credited minute out of both sides of the
+// score, as by calibrating between two cases, it would lower that score.
+fn mark(day: RoomDay, session: Session, excuses: Excuses, minute: Int) -> Mark {
+  match day.activity(minute) {
+    :in_block => :used
+    :turnover => :turnover
+    :spillover | :idle if covers(excuses.calibrations, minute) => :calibration
+    :spillover | :idle if excuses.is_released(session.surgeon, minute) => :released
+    :spillover | :idle => :unused
+  }
+}
+
+// The minutes of any number of sessions. Each is in just one field.
+pub data BlockUse {
+  used: Size = 0,
+  turnover: Size = 0,
+  calibration: Size = 0,
+  released: Size = 0,
+  unused: Size = 0,
+}
+
+// `session` has to be one of the day's.
+pub fn BlockUse.of_session(day: RoomDay, session: Session, excuses: Excuses) -> BlockUse {
+  claim result.allocated() == session.span.length()
+  claim result.credited() == credited_minutes(day, session, session.span.end)
+  claim result.unused == unused_minutes(day, session, excuses, session.span.end)
+
+  var use = BlockUse {}
+  for minute in session.span.start..session.span.end {
+    invariant use.used + use.turnover + use.calibration + use.released + use.unused
+      == minute - session.span.start
+    invariant use.used + use.turnover == credited_minutes(day, session, minute)
+    invariant use.unused == unused_minutes(day, session, excuses, minute)
+
+    match mark(day, session, excuses, minute) {
+      :used => use.used += 1
+      :turnover => use.turnover += 1
+      :calibration => use.calibration += 1
+      :released => use.released += 1
+      :unused => use.unused += 1
+    }
+  }
+
+  use
+}
+
+pub fn BlockUse.plus(self, other: BlockUse) -> BlockUse {
+  BlockUse {
+    used: @used + other.used,
+    turnover: @turnover + other.turnover,
+    calibration: @calibration + other.calibration,
+    released: @released + other.released,
+    unused: @unused + other.unused,
+  }
+}
+
+pub fn BlockUse.credited(self) -> Int { @used + @turnover }
+
+// The minutes that the surgeon answers for.
+pub fn BlockUse.counted(self) -> Int { @credited() + @unused }
+
+pub fn BlockUse.allocated(self) -> Int { @counted() + @calibration + @released }
+
+pub type Percent = Decimal(1)
+
+// Rounds down, so that 100% means that no minute was unused. It's none if no minute counts.
+pub fn BlockUse.score(self) -> Percent? {
+  claim (result is none) == (@counted() == 0)
+  claim if result is some(score) { score.units == @credited() * 1000 / @counted() }
+
+  if @counted() == 0 { return none }
+  Percent.units(@credited() * 1000 / @counted())
+}
+
+spec fn is_credited(day: RoomDay, minute: Int) -> Bool {
+  day.activity(minute) is :in_block | :turnover
+}
+
+spec fn is_excused(excuses: Excuses, surgeon: Str, minute: Int) -> Bool {
+  (any span in excuses.calibrations { span.has(minute) }) or any notice in excuses.notices {
+    notice.surgeon == surgeon
+      and notice.span.has(minute)
+      and notice.days_ahead >= excuses.days_required
+  }
+}
+
+spec fn credited_minutes(day: RoomDay, session: Session, end: Int) -> Int {
+  range_list(session.span.start, end).count(minute => is_credited(day, minute))
+}
+
+spec fn unused_minutes(day: RoomDay, session: Session, excuses: Excuses, end: Int) -> Int {
+  range_list(session.span.start, end).count(minute => {
+    not is_credited(day, minute) and not is_excused(excuses, session.surgeon, minute)
+  })
+}
+
+// The next three lemmas show that no release or calibration lowers a score, for any number of
+// sessions: `is_no_worse` holds for each session, survives adding them up, and orders the scores.
+spec fn is_no_worse(after: BlockUse, before: BlockUse) -> Bool {
+  after.used + after.turnover == before.used + before.turnover and after.unused <= before.unused
+}
+
+pub proof fn more_excuses_are_no_worse(
+  day: RoomDay,
+  session: Session,
+  before: Excuses,
+  after: Excuses,
+) {
+  require every span in before.calibrations { after.calibrations.has(span) }
+  require every notice in before.notices { after.notices.has(notice) }
+  require after.days_required == before.days_required
+
+  claim is_no_worse(
+    BlockUse.of_session(day, session, after),
+    BlockUse.of_session(day, session, before),
+  )
+}
+
+pub proof fn totals_are_no_worse(
+  after: BlockUse,
+  before: BlockUse,
+  next_after: BlockUse,
+  next_before: BlockUse,
+) {
+  require is_no_worse(after, before), is_no_worse(next_after, next_before)
+
+  claim is_no_worse(after.plus(next_after), before.plus(next_before))
+}
+
+pub proof fn no_worse_never_scores_lower(after: BlockUse, before: BlockUse) {
+  require is_no_worse(after, before)
+
+  claim if before.score() is some(earlier) {
+    // A score can only vanish, by having all of its time excused, if it was zero.
+    if after.score() is some(later) { later >= earlier } else { earlier == 0 }
+  }
+}
