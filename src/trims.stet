@@ -1,0 +1,107 @@
+// Which starts and ends of a recurring block are regularly empty.
+import ./day { RoomDay }
+import ./span { Minute, Span, covers }
+
+pub type Count = Int where it >= 1, "must be at least 1"
+pub type Step = Minute where it >= 1, "must be at least 1"
+
+// A trim is a multiple of `step` minutes that `required` of the last `lookback` sessions left
+// empty.
+pub data TrimRule { required: Count = 6, lookback: Count = 8, step: Step = 15 }
+  where required <= lookback, "more sessions are required than are looked at"
+
+// How many minutes were empty at each edge of a past session.
+pub data EmptyEdges { start: Minute, end: Minute }
+
+// Time that calibration or another surgeon took wasn't the holder's to leave empty.
+fn is_empty(day: RoomDay, calibrations: [Span], minute: Int) -> Bool {
+  claim if result {
+    every case in day.cases { not case.span.has(minute) }
+  }
+
+  day.activity(minute) is :idle and not covers(calibrations, minute)
+}
+
+pub fn EmptyEdges.of_session(day: RoomDay, session: Span, calibrations: [Span]) -> EmptyEdges {
+  claim result.start <= session.length() and result.end <= session.length()
+  claim every minute in session.start..session.start + result.start {
+    is_empty(day, calibrations, minute)
+  }
+
+  claim every minute in session.end - result.end..session.end {
+    is_empty(day, calibrations, minute)
+  }
+
+  // Neither edge stops short.
+  claim result.start == session.length()
+    or not is_empty(day, calibrations, session.start + result.start)
+  claim result.end == session.length()
+    or not is_empty(day, calibrations, session.end - result.end - 1)
+
+  var first_busy: Int = session.start, busy_until: Int = session.end
+  while first_busy < session.end and is_empty(day, calibrations, first_busy) { first_busy += 1 }
+  while busy_until > session.start and is_empty(day, calibrations, busy_until - 1) {
+    busy_until -= 1
+  }
+
+  EmptyEdges { start: first_busy - session.start, end: session.end - busy_until }
+}
+
+// `empty_in` is how many of the sessions that were looked at left all of the trimmed time empty.
+pub type Advice = too_few_sessions | keep | shorten(to: Span, empty_in: Int) | drop(empty_in: Int)
+
+// Counts the sessions that left both of these edges empty. If each edge had its own count, a block
+// that's used early in some weeks and late in others could be trimmed to nothing.
+fn times_empty(sessions: [EmptyEdges], start: Int, end: Int) -> Int {
+  sessions.count(edges => edges.start >= start and edges.end >= end)
+}
+
+// `history` has the block's past sessions, oldest first.
+pub fn advise(block: Span, history: [EmptyEdges], rule: TrimRule) -> Advice {
+  spec latest = history[max(history.size - rule.lookback, 0)..]
+  claim if result is :shorten(kept, empty_in) {
+    block.start <= kept.start
+      and kept.end <= block.end
+      and kept != block
+      and empty_in >= rule.required
+      and empty_in == latest.count(edges => {
+        kept.start <= block.start + edges.start and block.end - edges.end <= kept.end
+      })
+  }
+
+  claim if result is :drop(empty_in) {
+    empty_in >= rule.required and empty_in == latest.count(edges => edges.start >= block.length())
+  }
+
+  recent = history.last_items(rule.lookback)
+  if recent.size < rule.required { return :too_few_sessions }
+  wholly_empty = times_empty(recent, block.length(), 0)
+  if wholly_empty >= rule.required { return :drop(wholly_empty) }
+
+  (start, end) = longest_trim(block.length(), recent, rule)
+  if start + end == 0 { return :keep }
+  :shorten(
+    Span { start: block.start + start, end: block.end - end },
+    times_empty(recent, start, end),
+  )
+}
+
+// Returns the minutes to take from each edge. Of two equal trims, it prefers the one at the end.
+fn longest_trim(length: Minute, sessions: [EmptyEdges], rule: TrimRule) -> (Int, Int) {
+  claim result.0 >= 0 and result.1 >= 0
+  claim result.0 + result.1 == 0
+    or result.0 + result.1 < length and times_empty(sessions, result.0, result.1) >= rule.required
+
+  var best_start = 0, best_end = 0
+  for start in 0..length by rule.step {
+    for end in 0..length - start by rule.step {
+      if times_empty(sessions, start, end) < rule.required { break }
+      if start + end > best_start + best_end {
+        best_start = start
+        best_end = end
+      }
+    }
+  }
+
+  (best_start, best_end)
+}
