@@ -1,0 +1,95 @@
+import ./clinic { Calibration, Visit }
+import ./helpers { during, monday_clinic, on, release, visit }
+import ./recurrence { Recurrence }
+
+// Amin has one case on each Monday from January 5 to the date given.
+fn weekly_cases(span: Str, last: Str) -> List<Visit> {
+  mondays = on("2026-01-05").through(on(last)).filter(date => date.weekday() == 1)
+  mondays.map(date => visit("Amin", "{date}", span))
+}
+
+fn Report.surgeon(self, name: Str) -> SurgeonUse {
+  @surgeons.get(name) else panic("no such surgeon")
+}
+
+test "use is reported by month and in total, and a regularly empty end is trimmed" {
+  clinic = Clinic {
+    ..monday_clinic(),
+    holidays: [on("2026-02-16")],
+    visits: weekly_cases("08:00-11:00", "2026-04-06"),
+    releases: [release("Amin", "2026-03-09", "11:00-12:00", "2026-03-02")],
+  }
+
+  report = analyze(clinic, on("2026-03-31"), Policy { months: 2 })
+  expect report.period == Period { first: on("2026-02-01"), last: on("2026-03-31") }
+  expect report.latest_case == on("2026-03-30")
+
+  amin = report.surgeon("Amin")
+  expect amin.months.values()
+    == [BlockUse { used: 540, unused: 180 }, BlockUse { used: 900, released: 60, unused: 240 }]
+  expect amin.total == BlockUse { used: 1440, released: 60, unused: 420 }
+  expect amin.spillover == 180  // the case on the holiday
+
+  room = report.rooms.values()[0]
+  expect (room.open, room.in_block, room.idle, room.after_hours) == (8 * 540, 1440, 2880, 180)
+  expect report.blocks == [
+    BlockAdvice {
+      block: clinic.blocks[0],
+      advice: :shorten(during("08:00-11:00"), 8),
+      sessions_looked_at: 8,
+    },
+  ]
+}
+
+test "the weeks before the log began don't count as empty" {
+  clinic = Clinic { ..monday_clinic(), visits: [visit("Amin", "2026-03-30", "08:00-12:00")] }
+  report = analyze(clinic, on("2026-03-31"), Policy { months: each(1, 3, Int.max_value()) })
+  expect report.period.first == on("2026-03-30")
+  expect report.surgeon("Amin").total.score() == 100.0
+  expect report.blocks[0].advice == :too_few_sessions
+  expect analyze(clinic, on("2026-03-29")) fails NoCases { .. }
+}
+
+test "weeks of leave or calibration cost neither the score nor the block, unless notice was late" {
+  away = weekly_cases("08:00-12:00", "2026-03-30")[6..].map(missed => missed.date)
+  absent = Clinic { ..monday_clinic(), visits: weekly_cases("08:00-12:00", "2026-02-09") }
+  excused = each(
+    Clinic {
+      ..absent,
+      releases: away.map(date => release("Amin", "{date}", "00:00-24:00", "2026-01-05")),
+    },
+    Clinic {
+      ..absent,
+      calibrations: away.map(date => Calibration {
+        room: "Excimer",
+        date,
+        span: during("08:00-17:00"),
+      }),
+    },
+  )
+  report = analyze(excused, on("2026-03-31"))
+  expect report.surgeon("Amin").total.score() == 100.0
+  expect report.blocks[0].advice == :keep
+
+  late = Clinic {
+    ..absent,
+    releases: away.map(date => release("Amin", "{date}", "00:00-24:00", "{date}")),
+  }
+
+  expect analyze(late, on("2026-03-31")).blocks[0].advice == :drop(7)
+}
+
+test "a block that has ended is scored, but gets no advice" {
+  var clinic = Clinic { ..monday_clinic(), visits: weekly_cases("08:00-10:00", "2026-03-30") }
+  clinic.blocks[0].when = Recurrence { weekday: :monday, last: on("2026-03-23") }
+  report = analyze(clinic, on("2026-03-31"))
+  expect report.surgeon("Amin").total.score() == 50.0
+  expect report.blocks.is_empty()
+}
+
+test "the calendar's first and last days can be reported on" {
+  date = each("0000-01-01", "9999-12-31")
+  report =
+    analyze(Clinic { ..monday_clinic(), visits: [visit("Bell", date, "23:00-24:00")] }, on(date))
+  expect report.surgeon("Bell") == SurgeonUse { spillover: 60 }
+}
