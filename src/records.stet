@@ -1,0 +1,76 @@
+// Reads a clinic's records from the text of its CSV files. README.md lists their columns.
+import unicode
+import ./clinic { Block, Calibration, Clinic, Opening, Release, Visit }
+import ./sheet { read_rows }
+import ./span { whole_day }
+
+pub data Files {
+  rooms: Text,
+  blocks: Text,
+  holidays: Text,
+  cases: Text,
+  calibrations: Text,
+  releases: Text,
+}
+
+// Gives each name its first spelling, so that "dr amin" isn't a second surgeon beside "Dr Amin".
+type Spellings { by_key: Map<Text, Text> = Map() }
+
+fn Spellings.usual(edit self, name: Str) -> Text {
+  @by_key.get_or_insert(unicode.name_key(name), name)
+}
+
+pub fn read_clinic(files: Files) -> Clinic {
+  var rooms = Spellings {}, surgeons = Spellings {}
+
+  opening_columns = ["room", "weekday", "weeks", "start", "end", "from", "until"]
+  openings = read_rows("rooms.csv", files.rooms, opening_columns, row => Opening {
+    room: rooms.usual(row.name("room")),
+    when: row.recurrence(),
+    span: row.span("start", "end"),
+  })
+
+  block_columns = ["surgeon", "room", "weekday", "weeks", "start", "end", "from", "until"]
+  blocks = read_rows("blocks.csv", files.blocks, block_columns, row => Block {
+    surgeon: surgeons.usual(row.name("surgeon")),
+    room: rooms.usual(row.name("room")),
+    when: row.recurrence(),
+    span: row.span("start", "end"),
+  })
+
+  holidays = read_rows("holidays.csv", files.holidays, ["date"], row => row.date("date"))
+
+  visits = read_rows("cases.csv", files.cases, ["room", "date", "entry", "exit"], row => Visit {
+    room: rooms.usual(row.name("room")),
+    date: row.date("date"),
+    span: row.span("entry", "exit"),
+    surgeon: if row.is_blank("surgeon") { none } else { surgeons.usual(row.name("surgeon")) },
+  })
+
+  calibration_columns = ["room", "date", "start", "end"]
+  calibrations = read_rows(
+    "calibrations.csv",
+    files.calibrations,
+    calibration_columns,
+    row => Calibration {
+      room: rooms.usual(row.name("room")),
+      date: row.date("date"),
+      span: row.span("start", "end"),
+    },
+  )
+
+  release_columns = ["surgeon", "room", "date", "start", "end", "notified"]
+  releases = read_rows("releases.csv", files.releases, release_columns, row => Release {
+    surgeon: surgeons.usual(row.name("surgeon")),
+    room: rooms.usual(row.name("room")),
+    date: row.date("date"),
+    span: if row.is_blank("start") and row.is_blank("end") {
+      whole_day
+    } else {
+      row.span("start", "end")
+    },
+    notified: row.date("notified"),
+  })
+
+  Clinic { openings, blocks, holidays, visits, calibrations, releases }
+}
