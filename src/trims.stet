@@ -1,9 +1,9 @@
 // Which starts and ends of a recurring block are regularly empty.
 import ./day { RoomDay }
-import ./span { Minute, Span, covers }
+import ./span { Minute, Span, covers, minutes_per_day }
 
 pub type Count = Int where it >= 1, "must be at least 1"
-pub type Step = Minute where it >= 1, "must be at least 1"
+pub type Step = Int where 1 <= it <= minutes_per_day
 
 // A trim is a multiple of `step` minutes that `required` of the last `lookback` sessions left
 // empty.
