@@ -1,0 +1,43 @@
+#!/usr/bin/env python3
+# Runs the built program on five years of a large clinic: 10 rooms and about 350,000 cases.
+import datetime
+import os
+import subprocess
+
+ROOMS, WEEKDAYS = range(10), ["Mon", "Tue", "Wed", "Thu", "Fri"]
+days = [datetime.date(2022, 1, 1) + datetime.timedelta(n) for n in range(1826)]
+days = [day for day in days if day.weekday() < 5]
+
+
+def write(name, header, rows):
+    with open(f"{name}.csv", "w") as file:
+        file.write("\n".join([header, *rows]) + "\n")
+
+
+def clock(minute):
+    return f"{minute // 60}:{minute % 60:02}"
+
+
+write("rooms", "room,weekday,weeks,start,end,from,until",
+      [f"R{room},{day},,8:00,17:00,," for room in ROOMS for day in WEEKDAYS])
+write("blocks", "surgeon,room,weekday,weeks,start,end,from,until",
+      [f"S{room}{day},R{room},{day},,8:00,17:00,," for room in ROOMS for day in WEEKDAYS])
+write("holidays", "date", [])
+write("releases", "surgeon,room,date,start,end,notified", [])
+write("calibrations", "room,date,start,end",
+      [f"R{room},{day},8:00,8:30" for room in ROOMS for day in days])
+
+# Each day has 27 cases of 10 minutes, 5 minutes apart, from 08:30 to 15:10. They're out of order.
+write("cases", "room,date,entry,exit",
+      [f"R{room},{day},{clock(entry)},{clock(entry + 10)}"
+       for entry in range(900, 509, -15) for room in ROOMS for day in days])
+
+report = subprocess.run(
+    [os.environ["PROGRAM"], ".", "--through", "2026-12-31", "--months", "60", "--lookback", "200"],
+    check=True, capture_output=True, text=True).stdout
+rows = [line.replace(",", "").split() for line in report.splitlines()]
+for room in ROOMS:
+    minutes = [str(each_day * len(days)) for each_day in (540, 270, 0, 130, 140, 30, 0)]
+    assert [f"R{room}", *minutes] in rows, report
+assert report.count("78.4%") == 50 * 61, report
+assert report.count("shorten to 08:00-15:15 (empty in 200 of 200)") == 50, report
