@@ -5,7 +5,6 @@ import ./report { BlockAdvice, Report }
 
 pub fn as_text(report: Report) -> Text {
   heading = "Laser room block use, {report.period.first} to {report.period.last}\n"
-    + "The latest case on record is on {report.latest_case}.\n"
   [
     heading,
     scores(report),

@@ -17,13 +17,13 @@ const usual = Policy {}
 // rooms.csv, blocks.csv, holidays.csv, cases.csv, calibrations.csv and releases.csv.
 data Options {
   folder: cli.File,
-  through: time.Date,  // the last day to cover, up to which cases.csv is complete
-  months: Count = usual.months,  // calendar months to cover
-  notice_days: Days = usual.notice_days,  // days of notice that a release needs
+  through: time.Date,                           // the last day to cover
+  months: Count = usual.months,                 // calendar months to cover
+  notice_days: Days = usual.notice_days,        // days of notice that a release needs
   turnover: Minute = usual.turnover_allowance,  // most minutes to credit between two cases
-  required: Count = usual.trims.required,  // sessions that must have left a trim empty
-  lookback: Count = usual.trims.lookback,  // latest sessions to look at for a trim
-  step: Step = usual.trims.step,  // trim by multiples of this many minutes
+  required: Count = usual.trims.required,       // sessions that must have left a trim empty
+  lookback: Count = usual.trims.lookback,       // latest sessions to look at for a trim
+  step: Step = usual.trims.step,                // trim by multiples of this many minutes
 } where required <= lookback, "--required is above --lookback"
 
 Options is cli.Cli { folder as "FOLDER", through as "--through DATE" }

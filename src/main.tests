@@ -13,7 +13,7 @@ fn with_clinic(scene: fn()) {
       ("clinic/holidays.csv", clinic.holidays),
       (
         "clinic/cases.csv",
-        clinic.cases + "Excimer,2026-03-02,11:20,11:25,Amin\nExcimer,2026-03-02,16:40,17:10,Bell\n",
+        clinic.cases + "Excimer,2026-03-02,11:20,11:25,Amin\nExcimer,2026-04-06,16:40,17:10,Bell\n",
       ),
       ("clinic/calibrations.csv", clinic.calibrations),
       ("clinic/releases.csv", clinic.releases),
@@ -27,7 +27,6 @@ fn output(options: Str) -> Text { run_command("clinic --through 2026-04-06 {opti
 test "the whole report" with scenarios {
   expected = """
     Laser room block use, 2026-03-02 to 2026-04-06
-    The latest case on record is on 2026-03-02.
 
     Scores
     Surgeon  2026-03  2026-04  Overall
@@ -88,7 +87,10 @@ test "a bad record exits with 1, and prints no report" with scenarios {
   (row, message) = each(
     ("Excimer,2026-03-02,09:00,08:00", "cases.csv, line 2: exit must be later than entry"),
     ("YAG,2026-03-02,09:00,09:10", "the room \"YAG\" has no opening hours"),
-    ("Excimer,2027-03-02,09:00,09:10", "no case is on record on or before 2026-04-06"),
+    (
+      "Excimer,2027-03-02,09:00,09:10",
+      "the log of cases doesn't reach the months that were asked for",
+    ),
   )
   with_clinic(() => {
     write_file("clinic/cases.csv", "room,date,entry,exit\n{row}\n")

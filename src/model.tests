@@ -51,7 +51,8 @@ fn small_clinic(cases: [(When, Who?)], excuses: [Excuse]) -> Clinic {
       when: weekly,
       span: block_span(who),
     }),
-    visits: [visit(none, mondays[0], "06:00-06:01")],  // starts the log
+    // the log's ends
+    visits: [visit(none, mondays[0], "06:00-06:01"), visit(none, mondays[3], "06:00-06:01")],
   }
 
   for (when, who) in cases {

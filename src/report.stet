@@ -28,41 +28,41 @@ pub data BlockAdvice { block: Block, advice: Advice, sessions_looked_at: Int }
 
 pub data Report {
   period: Period,
-  latest_case: Date,  // If this is well before the period's end, the log may be out of date.
   rooms: Map<Text, RoomUse> = Map(),
   surgeons: Map<Text, SurgeonUse> = Map(),
-  blocks: List<BlockAdvice> = [],  // those that haven't ended by the period's last day
+  blocks: List<BlockAdvice> = [],  // those that haven't ended by the date that was asked for
 }
 
-pub data NoCases { through: Date }
+pub data NoCases {}
 
 pub NoCases is Shown {
-  fn text(self) -> Text { "no case is on record on or before {@through}" }
+  fn text(self) -> Text {
+    "the log of cases doesn't reach the months that were asked for"
+  }
 }
 
-// The log of cases has to be complete through that date, or its missing days will count as idle.
+// Reports on the `policy.months` that end with `through`, as far as the log of cases covers them.
 pub fn analyze(clinic: Clinic, through: Date, policy: Policy = Policy {}) -> Report {
-  case_dates = clinic.visits.map(visit => visit.date).filter(date => date <= through)
-  (some(earliest_case), some(latest_case)) = (case_dates.min(), case_dates.max())
-    else fail NoCases { through }
-
-  var report = Report { period: recent_period(earliest_case, through, policy.months), latest_case }
-  for room in clinic.rooms() { report.add_room(room, policy) }
+  period = logged_period(clinic, through, policy.months) else fail NoCases {}
+  var report = Report { period }
+  for room in clinic.rooms() { report.add_room(room, through, policy) }
   report
 }
 
-// A period never starts before the log does, or every block would look empty until then.
-fn recent_period(log_start: Date, through: Date, months: Count) -> Period {
-  last_month = through.year_month()
-  if log_start.year_month().months_until(last_month) < months {
-    return Period { first: log_start, last: through }
-  }
+// Days before the log's first case or after its last are left out. Otherwise a log that's new or
+// out of date would make every block look empty.
+fn logged_period(clinic: Clinic, through: Date, months: Count) -> Period? {
+  dates = clinic.visits.map(visit => visit.date)
+  log = Period { first: try dates.min(), last: try dates.max() }
 
-  first_month = last_month.plus_months(1 - months) else panic("it's later than the log's start")
-  Period { first: first_month.first_day(), last: through }
+  // There's no first month if it would be before the calendar begins.
+  first_month = through.year_month().plus_months(1 - months)
+  first = if first_month is some(month) { max(month.first_day(), log.first) } else { log.first }
+  last = min(through, log.last)
+  if first <= last { Period { first, last } } else { none }
 }
 
-fn Report.add_room(edit self, room: Room, policy: Policy) {
+fn Report.add_room(edit self, room: Room, through: Date, policy: Policy) {
   var room_use = RoomUse(), histories = List.filled(room.blocks.size, List<EmptyEdges>())
   for date in @period.first.through(@period.last) {
     day = room.day(date, policy.turnover_allowance)
@@ -88,7 +88,7 @@ fn Report.add_room(edit self, room: Room, policy: Policy) {
 
   @rooms[room.name] = room_use
   for index, block in room.blocks {
-    if block.when.has_ended_by(@period.last) { continue }
+    if block.when.has_ended_by(through) { continue }
     @blocks.push(BlockAdvice {
       block,
       advice: trims.advise(block.span, histories[index], policy.trims),

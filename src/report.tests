@@ -22,7 +22,6 @@ test "use is reported by month and in total, and a regularly empty end is trimme
 
   report = analyze(clinic, on("2026-03-31"), Policy { months: 2 })
   expect report.period == Period { first: on("2026-02-01"), last: on("2026-03-31") }
-  expect report.latest_case == on("2026-03-30")
 
   amin = report.surgeon("Amin")
   expect amin.months.values()
@@ -50,9 +49,24 @@ test "the weeks before the log began don't count as empty" {
   expect analyze(clinic, on("2026-03-29")) fails NoCases { .. }
 }
 
+test "nor do the weeks after a log that's out of date" {
+  clinic = Clinic { ..monday_clinic(), visits: weekly_cases("08:00-12:00", "2026-02-09") }
+  report = analyze(clinic, on("2026-03-31"))
+  expect report.period.last == on("2026-02-09")
+  expect report.surgeon("Amin").total.score() == 100.0
+  expect report.blocks[0].advice == :keep
+  expect analyze(clinic, on("2026-05-01")) fails NoCases { .. }
+  expect analyze(monday_clinic(), on("2026-03-31")) fails NoCases { .. }
+}
+
 test "weeks of leave or calibration cost neither the score nor the block, unless notice was late" {
   away = weekly_cases("08:00-12:00", "2026-03-30")[6..].map(missed => missed.date)
-  absent = Clinic { ..monday_clinic(), visits: weekly_cases("08:00-12:00", "2026-02-09") }
+  absent = Clinic {
+    ..monday_clinic(),
+    visits: weekly_cases("08:00-12:00", "2026-02-09")
+      + [visit("Bell", "2026-03-30", "14:00-14:20")],
+  }
+
   excused = each(
     Clinic {
       ..absent,
