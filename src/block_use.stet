@@ -37,8 +37,9 @@ pub data BlockUse {
   unused: Size = 0,
 }
 
-// `session` has to be one of the day's.
 pub fn BlockUse.of_session(day: RoomDay, session: Session, excuses: Excuses) -> BlockUse {
+  require day.sessions.has(session)
+
   claim result.allocated() == session.span.length()
   claim result.credited() == credited_minutes(day, session, session.span.end)
   claim result.unused == unused_minutes(day, session, excuses, session.span.end)
@@ -124,6 +125,7 @@ pub proof fn more_excuses_are_no_worse(
   before: Excuses,
   after: Excuses,
 ) {
+  require day.sessions.has(session)
   require every span in before.calibrations { after.calibrations.has(span) }
   require every notice in before.notices { after.notices.has(notice) }
   require after.days_required == before.days_required

@@ -113,6 +113,20 @@ pub fn RoomDay.activity(self, minute: Int) -> Activity {
   claim (result is :turnover)
     == any i in 1..@cases.size { @is_turnover(@cases[i - 1], @cases[i], minute) }
 
+  // Nobody is credited for an empty room, unless it's their block, they've just finished a case,
+  // and they have another to come.
+  claim if result is :turnover {
+    any finished in @cases {
+      finished.span.end <= minute < finished.span.end + @turnover_allowance
+        and (any next in @cases {
+          next.span.start > minute and next.surgeon == finished.surgeon
+        })
+        and any held in @sessions {
+          held.span.start <= minute < held.span.end and finished.surgeon == held.surgeon
+        }
+    }
+  }
+
   started = @cases.partition_point(case => case.span.start <= minute)
   if started == 0 { return :idle }
   latest = @cases[started - 1]

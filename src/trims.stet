@@ -16,7 +16,7 @@ pub data EmptyEdges { start: Minute, end: Minute }
 // Time that calibration or another surgeon took wasn't the holder's to leave empty.
 fn is_empty(day: RoomDay, calibrations: [Span], minute: Int) -> Bool {
   claim if result {
-    every case in day.cases { not case.span.has(minute) }
+    every case in day.cases { minute < case.span.start or case.span.end <= minute }
   }
 
   day.activity(minute) is :idle and not covers(calibrations, minute)
