@@ -14,13 +14,13 @@ pub table Weekday | label: Str {
 pub fn Weekday.of_date(date: Date) -> Weekday { Weekday.all[date.weekday() - 1] }
 
 // Which of a month's Mondays, say, a date is. A fourth or a fifth may also be the last.
-pub table WeekOfMonth | label: Str {
-  first               | "1"
-  second              | "2"
-  third               | "3"
-  fourth              | "4"
-  fifth               | "5"
-  last                | "last"
+pub table WeekOfMonth | label: Str | ordinal: Str {
+  first               | "1"        | "1st"
+  second              | "2"        | "2nd"
+  third               | "3"        | "3rd"
+  fourth              | "4"        | "4th"
+  fifth               | "5"        | "5th"
+  last                | "last"     | "last"
 }
 
 fn WeekOfMonth.has(self, date: Date) -> Bool {
@@ -64,7 +64,7 @@ pub Recurrence is Shown {
   fn text(self) -> Text {
     match @weeks {
       :all => "{@weekday.label}"
-      :of_month(weeks) => "{@weekday.label} (week {weeks.map(week => week.label).join(", ")})"
+      :of_month(weeks) => "{@weekday.label} ({weeks.map(week => week.ordinal).join(", ")})"
       :alternate(_) => "{@weekday.label} (alternate)"
     }
   }

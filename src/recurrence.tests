@@ -37,5 +37,4 @@ test "the first and last dates are included" {
   expect recurrence.has_ended_by(on("2026-03-23")) and not recurrence.has_ended_by(on("2026-03-22"))
 }
 
-expect "{Recurrence { weekday: :friday, weeks: :of_month([:second, :last]) }}"
-  == "Fri (week 2, last)"
+expect "{Recurrence { weekday: :friday, weeks: :of_month([:second, :last]) }}" == "Fri (2nd, last)"
