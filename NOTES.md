@@ -24,3 +24,25 @@
    that time empty.
 5. Turnover is credited only between two of my cases, inside my block, and up to the allowance.
 6. A record that can't be right is refused. It's never guessed at or silently dropped.
+
+## Other rules that a user would notice
+- These are refused, with no report: a missing file or column, a cell that can't be read, and a room
+  that has no opening hours. Within the period, so are overlapping cases or blocks in one room, a block
+  outside opening hours, and a release of time that the surgeon doesn't hold.
+- Times are whole minutes on the wall clock, and no span crosses midnight. 24:00 ends a day.
+- A holiday closes every room and cancels its sessions. A case on one is after hours.
+- Notice is counted in calendar days. A late release changes nothing.
+- A surgeon who works in time that they released is still credited for it.
+- Another surgeon's case in time that wasn't released counts as unused in the holder's score, but that
+  time isn't empty for a trim.
+- A surgeon may hold two rooms at once. Each is scored, and a case counts only toward its own room's block.
+- An unnamed case that overlaps two blocks equally goes to the earlier. One that overlaps none is
+  nobody's spillover, though it's still the room's.
+- A spare minute that's both calibrated and released is reported as calibration.
+- Scores round down to a tenth of a percent, and "-" means that no minute counted. The overall score
+  comes from the total minutes, and isn't an average of months.
+- Of two equally long trims, the one that keeps the earlier hours wins. A block is dropped if the
+  required number of sessions were wholly empty.
+- A block whose `until` is on or before `--through` gets no advice, and a new row starts a new history.
+- In the files, names that differ only in case or in spaces around them are the same, and the first
+  spelling is printed.

@@ -1,0 +1,30 @@
+// The README's use of the library, on the clinic in example/.
+import time { Date }
+import ./records { Files, read_clinic }
+import ./report { Policy, analyze }
+
+fn overall_scores(files: Files, through: Date) -> List<Text> {
+  findings = analyze(read_clinic(files), through, Policy { notice_days: 3 })
+  findings.surgeons.filter_map((name, use) => use.total.score().map(score => "{name}: {score}%"))
+}
+
+const example: [(Str, Str)] = embed "../example/"
+
+fn example_file(name: Str) -> Text {
+  (_, contents) = example.first_where(file => file.0 == name) else panic("no such file")
+  contents
+}
+
+test "with three days' notice, Dr Bell's late release is left out too" {
+  files = Files {
+    rooms: example_file("rooms.csv"),
+    blocks: example_file("blocks.csv"),
+    holidays: example_file("holidays.csv"),
+    cases: example_file("cases.csv"),
+    calibrations: example_file("calibrations.csv"),
+    releases: example_file("releases.csv"),
+  }
+
+  expect overall_scores(files, Date { year: 2026, month: 12, day: 31 })
+    == ["Dr Amin: 63.9%", "Dr Bell: 88.2%", "Dr Cho: 55.0%"]
+}
