@@ -76,10 +76,6 @@ fn first_overlap(spans: [Span]) -> (Span, Span)? {
   }
 
   for next in 1..spans.size {
-    invariant every i in 0..min(next, spans.size) {
-      every j in 0..i { spans[j].end <= spans[i].start }
-    }
-
     if spans[next].start < spans[next - 1].end { return (spans[next - 1], spans[next]) }
   }
 

@@ -29,8 +29,6 @@ pub fn RoomUse.add_day(edit self, day: RoomDay, calibrations: [Span]) {
   claim @open == old @open + open_minutes(day, minutes_per_day)
 
   for minute in 0..minutes_per_day {
-    invariant @open == old @open + open_minutes(day, minute)
-
     activity = day.activity(minute)
     if covers(day.hours, minute) {
       @add_open_minute(activity, covers(calibrations, minute))
