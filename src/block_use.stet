@@ -95,7 +95,7 @@ spec fn is_credited(day: RoomDay, minute: Int) -> Bool {
   day.activity(minute) is :in_block | :turnover
 }
 
-spec fn is_excused(excuses: Excuses, surgeon: Str, minute: Int) -> Bool {
+pub spec fn is_excused(excuses: Excuses, surgeon: Str, minute: Int) -> Bool {
   (any span in excuses.calibrations { span.has(minute) }) or any notice in excuses.notices {
     notice.surgeon == surgeon
       and notice.span.has(minute)

@@ -156,14 +156,18 @@ fn model_use(minutes: [Fact]) -> BlockUse {
   }
 }
 
-// Tries every span that the block could be cut down to, and keeps the shortest and then earliest.
-fn model_advice(block: Span, sessions: [List<Fact>]) -> Advice {
-  answerable = sessions.filter(minutes => {
-    use = model_use(minutes)
-    use.calibration + use.released < minutes.size
+// A session counts if even one minute is covered by neither a timely release nor calibration.
+fn latest_that_count(sessions: [List<Fact>]) -> List<List<Fact>> {
+  counting = sessions.filter(minutes => {
+    minutes.any(fact => not fact.is_released and not fact.is_calibrating)
   })
 
-  busy = answerable.last_items(3)
+  counting.last_items(3)
+}
+
+// Tries every span that the block could be cut down to, and keeps the shortest and then earliest.
+fn model_advice(block: Span, sessions: [List<Fact>]) -> Advice {
+  busy = latest_that_count(sessions)
     .map(minutes => minutes.filter(fact => fact.kind is not :idle or fact.is_calibrating))
   if busy.size < 2 { return :too_few_sessions }
   wholly_empty = busy.count(minutes => minutes.is_empty())
@@ -205,6 +209,7 @@ test "the report matches the model" (cases: List<(When, Who?)>, excuses: List<Ex
     expect surgeon.total.used + surgeon.spillover
       == own_visits.sum(visit => visit.span.end - visit.span.start)
     expect actual.blocks[index].advice == model_advice(block_span(who), sessions)
+    expect actual.blocks[index].sessions_looked_at == latest_that_count(sessions).size
   }
 }
 
@@ -220,6 +225,37 @@ test "one more release or calibration lowers nobody's score for any month" (
     later_uses = later.months.values() + [later.total]
     for index, use in earlier.months.values() + [earlier.total] {
       expect (later_uses[index].score() else 0.0) >= (use.score() else 0.0)
+    }
+  }
+}
+
+type Cover = calibration | release
+
+// Covers a whole session with these pieces, end to end, and a release of whatever they leave. Each
+// release gives just enough notice.
+fn whole_cover(week: Week, who: Who, pieces: [(Cover, Slots)]) -> List<Excuse> {
+  var excuses = List<Excuse>(), slot = (block_span(who).start - 470) / 5
+  for (cover, slots) in pieces + [(:release, 14)] {
+    if 470 + 5 * slot >= block_span(who).end { break }
+    when = When { week, slot, slots }
+    excuses.push(if cover is :release { :release(when, who, 2) } else { :calibration(when) })
+    slot += slots
+  }
+
+  excuses
+}
+
+test "whatever happens in a wholly covered session, the advice is as if it had been a holiday" (
+  cases: List<(When, Who?)>,
+  excuses: List<Excuse>,
+  pieces: List<(Cover, Slots)>,
+) {
+  for week in 0..mondays.size {
+    holiday = Clinic { ..small_clinic(cases, excuses), holidays: [on(mondays[week])] }
+    expected = analyze(holiday, on("2026-03-10"), policy)
+    for index, who in Who.all {
+      covered = small_clinic(cases, excuses + whole_cover(week, who, pieces))
+      expect analyze(covered, on("2026-03-10"), policy).blocks[index] == expected.blocks[index]
     }
   }
 }

@@ -78,10 +78,8 @@ fn Report.add_room(edit self, room: Room, through: Date, policy: Policy) {
       if not room.has_session(block, date) { continue }
       use = BlockUse.of_session(day, block.session(), excuses)
       @surgeons.get_or_insert(block.surgeon, SurgeonUse {}).add(date.year_month(), use)
-
-      // A session that was wholly excused, as for leave, says nothing about the block's length.
-      if use.counted() > 0 {
-        histories[index].push(EmptyEdges.of_session(day, block.span, excuses.calibrations))
+      if EmptyEdges.of_session(day, block.session(), excuses) is some(edges) {
+        histories[index].push(edges)
       }
     }
   }

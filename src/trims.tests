@@ -39,11 +39,11 @@ test "a block is dropped only if enough sessions were wholly empty" {
 test "calibration, turnover and anybody's case end an empty edge" {
   block = session("Amin", "08:00-12:00")
   day = open_day([block], [case("Amin", "09:00-10:00"), case("Amin", "13:00-13:30")])
-  expect EmptyEdges.of_session(day, block.span, []) == EmptyEdges { start: 60, end: 110 }
-  expect EmptyEdges.of_session(day, block.span, [during("08:10-08:30")]).start == 10
+  expect EmptyEdges.of_span(day, block.span, []) == EmptyEdges { start: 60, end: 110 }
+  expect EmptyEdges.of_span(day, block.span, [during("08:10-08:30")]).start == 10
 
   borrowed = open_day([block], [case("Bell", "11:30-11:55")])
-  expect EmptyEdges.of_session(borrowed, block.span, []) == EmptyEdges { start: 210, end: 5 }
-  expect EmptyEdges.of_session(open_day([block], []), block.span, [])
+  expect EmptyEdges.of_span(borrowed, block.span, []) == EmptyEdges { start: 210, end: 5 }
+  expect EmptyEdges.of_span(open_day([block], []), block.span, [])
     == EmptyEdges { start: 240, end: 240 }
 }
