@@ -14,6 +14,17 @@ fn Excuses.is_released(self, surgeon: Str, minute: Int) -> Bool {
   })
 }
 
+// Says whether every minute of the session was calibrated, or released by its surgeon in time.
+pub fn Excuses.covers_all_of(self, session: Session) -> Bool {
+  for minute in session.span.start..session.span.end {
+    if not covers(@calibrations, minute) and not @is_released(session.surgeon, minute) {
+      return false
+    }
+  }
+
+  true
+}
+
 type Mark = used | turnover | calibration | released | unused
 
 // Credit comes before excuses. If an excuse could take a credited minute out of both sides of the

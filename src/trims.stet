@@ -1,5 +1,5 @@
 // Which starts and ends of a recurring block are regularly empty.
-import ./block_use { BlockUse, Excuses, is_excused }
+import ./block_use { Excuses, is_excused }
 import ./day { RoomDay, Session }
 import ./span { Minute, Span, covers, minutes_per_day }
 
@@ -34,7 +34,7 @@ pub fn EmptyEdges.of_session(day: RoomDay, session: Session, excuses: Excuses) -
     edges == EmptyEdges.of_span(day, session.span, excuses.calibrations)
   }
 
-  if BlockUse.of_session(day, session, excuses).counted() == 0 { return none }
+  if excuses.covers_all_of(session) { return none }
   EmptyEdges.of_span(day, session.span, excuses.calibrations)
 }
 
