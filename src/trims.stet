@@ -72,6 +72,19 @@ fn times_empty(sessions: [EmptyEdges], start: Int, end: Int) -> Int {
   sessions.count(edges => edges.start >= start and edges.end >= end)
 }
 
+// Says whether `kept` is the block less whole steps at each edge, which enough sessions left empty.
+spec fn may_keep_only(kept: Span, block: Span, sessions: [EmptyEdges], rule: TrimRule) -> Bool {
+  is_allowed_trim(kept.start - block.start, block.end - kept.end, sessions, rule)
+}
+
+spec fn is_allowed_trim(start: Int, end: Int, sessions: [EmptyEdges], rule: TrimRule) -> Bool {
+  start >= 0
+    and start % rule.step == 0
+    and end >= 0
+    and end % rule.step == 0
+    and sessions.count(edges => edges.start >= start and edges.end >= end) >= rule.required
+}
+
 // `history` has the block's past sessions, oldest first.
 pub fn advise(block: Span, history: [EmptyEdges], rule: TrimRule) -> Advice {
   spec latest = history[max(history.size - rule.lookback, 0)..]
@@ -89,6 +102,26 @@ pub fn advise(block: Span, history: [EmptyEdges], rule: TrimRule) -> Advice {
     empty_in >= rule.required and empty_in == latest.count(edges => edges.start >= block.length())
   }
 
+  // Advice is never withheld from a block that has the sessions for it.
+  claim (result is :too_few_sessions) == (history.size < rule.required)
+  claim (result is :drop(_))
+    == (latest.count(edges => edges.start >= block.length()) >= rule.required)
+  claim if result is :keep {
+    every other: Span {
+      other == block or not may_keep_only(other, block, latest, rule)
+    }
+  }
+
+  // A trim is in whole steps, and is the longest. Of two equal ones, it keeps the earlier hours.
+  claim if result is :shorten(kept, _) {
+    may_keep_only(kept, block, latest, rule) and every other: Span {
+      if may_keep_only(other, block, latest, rule) {
+        kept.length() < other.length()
+          or kept.length() == other.length() and kept.start <= other.start
+      }
+    }
+  }
+
   recent = history.last_items(rule.lookback)
   if recent.size < rule.required { return :too_few_sessions }
   wholly_empty = times_empty(recent, block.length(), 0)
@@ -102,15 +135,41 @@ pub fn advise(block: Span, history: [EmptyEdges], rule: TrimRule) -> Advice {
   )
 }
 
+// Says whether no allowed trim that takes less than `below` from the start is better than `trim`.
+spec fn is_best(
+  trim: (Int, Int),
+  below: Int,
+  length: Int,
+  sessions: [EmptyEdges],
+  rule: TrimRule,
+) -> Bool {
+  every start in 0..below {
+    every end in 0..length - start {
+      if is_allowed_trim(start, end, sessions, rule) {
+        start + end < trim.0 + trim.1 or start + end == trim.0 + trim.1 and trim.0 <= start
+      }
+    }
+  }
+}
+
 // Returns the minutes to take from each edge. Of two equal trims, it prefers the one at the end.
 fn longest_trim(length: Minute, sessions: [EmptyEdges], rule: TrimRule) -> (Int, Int) {
   claim result.0 >= 0 and result.1 >= 0
   claim result.0 + result.1 == 0
     or result.0 + result.1 < length and times_empty(sessions, result.0, result.1) >= rule.required
+  claim result.0 % rule.step == 0 and result.1 % rule.step == 0
+  claim is_best(result, length, length, sessions, rule)
 
   var best_start = 0, best_end = 0
   for start in 0..length by rule.step {
+    invariant best_start % rule.step == 0 and best_end % rule.step == 0 and best_start <= start
+    invariant is_best((best_start, best_end), start, length, sessions, rule)
+
     for end in 0..length - start by rule.step {
+      invariant best_start % rule.step == 0 and best_end % rule.step == 0 and best_start <= start
+      invariant is_best((best_start, best_end), start, length, sessions, rule)
+      invariant end == 0 or start + end - rule.step <= best_start + best_end
+
       if times_empty(sessions, start, end) < rule.required { break }
       if start + end > best_start + best_end {
         best_start = start

@@ -25,6 +25,11 @@ test "a trim rounds down to whole steps" {
   expect advice([(8, 29, 44)], TrimRule { step: 1 }) == :shorten(during("08:29-11:16"), 8)
 }
 
+test "steps are counted from each edge, even if they don't divide the block" {
+  expect advice([(8, 60, 110)], TrimRule { step: 50 }) == :shorten(during("08:50-10:20"), 8)
+  expect advice([(8, 0, 239)], TrimRule { step: each(240, 1440) }) == :keep
+}
+
 test "the same sessions have to leave both edges empty" {
   expect advice([(2, 15, 0), (4, 15, 120), (2, 0, 120)]) == :shorten(during("08:00-10:00"), 6)
   expect advice([(4, 120, 0), (4, 0, 120)], TrimRule { required: 4 })
