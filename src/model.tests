@@ -4,7 +4,7 @@ import time { Date, YearMonth }
 import ./block_use { BlockUse }
 import ./clinic { Block, Clinic, Visit }
 import ./recurrence { Recurrence }
-import ./report { BlockAdvice, Period, Policy, SurgeonUse, analyze }
+import ./report { BlockAdvice, NoCases, Period, Policy, SurgeonUse, analyze }
 import ./span { Span }
 import ./trims { Advice, TrimRule }
 
@@ -194,6 +194,11 @@ fn model_advice(block: Span, latest: [PastSession], rule: TrimRule) -> Advice {
 
 pub fn expect_as_modeled(clinic: Clinic, through: Date, policy: Policy) {
   dates = period_dates(clinic, through, policy.months)
+  if dates.is_empty() {
+    expect analyze(clinic, through, policy) fails NoCases { .. }
+    return
+  }
+
   visits = clinic.visits.map(visit => Visit { ..visit, surgeon: surgeon_of(clinic, visit) })
   model = Model { clinic: Clinic { ..clinic, visits }, policy, dates }
   actual = analyze(clinic, through, policy)

@@ -1,0 +1,36 @@
+// Generated tests on whole clinics, which random_clinic.tests makes.
+import ./model { expect_as_modeled }
+import ./random_clinic { Question, random_question }
+import ./report { analyze }
+
+test "the report matches the model" (seed: u64) {
+  Question { clinic, through, policy } = random_question(seed)
+  expect_as_modeled(clinic, through, policy)
+}
+
+// The test above would still pass if an edit to the generator made its clinics dull.
+test "a few seeds reach every kind of block, minute and advice" {
+  reports = List.filled_by(8, seed => {
+    Question { clinic, through, policy } = random_question(u64(seed))
+    analyze(clinic, through, policy)
+  })
+
+  entries = reports.flat_map(report => report.blocks)
+  expect entries.any(entry => entry.advice is :too_few_sessions)
+  expect entries.any(entry => entry.advice is :keep)
+  expect entries.any(entry => entry.advice is :drop(_))
+
+  trimmed = entries.filter(entry => entry.advice is :shorten(_, _)).map(entry => entry.block.when)
+  expect trimmed.any(when => when.weeks is :all and when.first is not none)
+  expect trimmed.any(when => when.weeks is :alternate(_))
+  expect trimmed.any(when => when.weeks is :of_month(_))
+  expect entries.any(entry => entry.block.when.last is not none)
+
+  blocks = reports[0].blocks.map(entry => entry.block)
+  expect blocks.any(a => blocks.any(b => a.surgeon == b.surgeon and a.room != b.room))
+  expect blocks.any(a => blocks.any(b => a.surgeon == b.surgeon and a.room == b.room and a != b))
+
+  totals = reports.flat_map(report => report.surgeons.map((_, surgeon) => surgeon.total))
+  expect totals.any(use => use.turnover > 0 and use.released > 0 and use.calibration > 0)
+  expect reports.any(report => report.rooms.any((_, room) => room.after_hours > 0))
+}
