@@ -2,7 +2,7 @@
 // types with the code that it checks.
 import time { Date, YearMonth }
 import ./block_use { BlockUse }
-import ./clinic { Block, Clinic, Visit }
+import ./clinic { BadRecord, Block, Clinic, Visit }
 import ./recurrence { Recurrence }
 import ./report { BlockAdvice, NoCases, Period, Policy, SurgeonUse, analyze }
 import ./span { Span }
@@ -192,10 +192,49 @@ fn model_advice(block: Span, latest: [PastSession], rule: TrimRule) -> Advice {
   :keep
 }
 
+fn has_overlap(spans: [Span]) -> Bool {
+  minutes = spans.flat_map(span => minutes_of(span))
+  Set.of(minutes).size < minutes.size
+}
+
+// `dates` are the period's. An unknown room is refused on any date.
+fn has_bad_record(clinic: Clinic, dates: [Date]) -> Bool {
+  rooms = Set.of(clinic.openings.map(opening => opening.room))
+  named_rooms = clinic.blocks.map(block => block.room)
+    + clinic.visits.map(visit => visit.room)
+    + clinic.calibrations.map(work => work.room)
+    + clinic.releases.map(release => release.room)
+  if named_rooms.any(room => not rooms.has(room)) { return true }
+
+  for room in rooms {
+    for date in dates {
+      blocks = blocks_on(clinic, room, date).map(block => block.span)
+      visits = clinic.visits.filter(visit => visit.room == room and visit.date == date)
+      if has_overlap(blocks) or has_overlap(visits.map(visit => visit.span)) { return true }
+      open = open_minutes(clinic, room, date)
+      if blocks.any(span => minutes_of(span).any(minute => not open.has(minute))) { return true }
+    }
+  }
+
+  clinic.releases.any(release => {
+    dates.has(release.date) and not clinic.blocks.any(block => {
+      block.surgeon == release.surgeon
+        and block.room == release.room
+        and falls_on(block.when, release.date)
+        and shared_minutes(block.span, release.span) > 0
+    })
+  })
+}
+
 pub fn expect_as_modeled(clinic: Clinic, through: Date, policy: Policy) {
   dates = period_dates(clinic, through, policy.months)
   if dates.is_empty() {
     expect analyze(clinic, through, policy) fails NoCases { .. }
+    return
+  }
+
+  if has_bad_record(clinic, dates) {
+    expect analyze(clinic, through, policy) fails BadRecord(_)
     return
   }
 

@@ -180,3 +180,23 @@ fn part_of(edit rng: Rng, span: Span, grain: Int) -> Span {
     end: span.start + grain * rng.between(first + 1, parts),
   }
 }
+
+pub type Mistake = block | visit | calibration | release | short_log
+
+// Adds a record that has no regard for the others, and so may or may not be valid, or else loses
+// nearly all of the log.
+pub fn make_mistake(edit rng: Rng, edit clinic: Clinic, mistake: Mistake) {
+  near = pick(edit rng, clinic.visits)
+  room: Text = if rng.chance(0.1) { "Femto" } else { pick(edit rng, rooms) }
+  (surgeon, date, span) = (pick(edit rng, surgeons), near.date, random_span(edit rng))
+  match mistake {
+    :block => {
+      when = random_recurrence(edit rng, Weekday.of_date(date))
+      clinic.blocks.push(Block { surgeon, room, when, span })
+    }
+    :visit => clinic.visits.push(Visit { room, date, span })
+    :calibration => clinic.calibrations.push(Calibration { room, date, span })
+    :release => clinic.releases.push(Release { surgeon, room, date, span, notified: date })
+    :short_log => clinic.visits.truncate(rng.below(3))
+  }
+}

@@ -1,6 +1,7 @@
 // Generated tests on whole clinics, which random_clinic.tests makes.
+import random
 import ./model { expect_as_modeled }
-import ./random_clinic { Question, random_question }
+import ./random_clinic { Mistake, Question, make_mistake, random_question }
 import ./report { analyze }
 
 test "the report matches the model" (seed: u64) {
@@ -8,7 +9,17 @@ test "the report matches the model" (seed: u64) {
   expect_as_modeled(clinic, through, policy)
 }
 
-// The test above would still pass if an edit to the generator made its clinics dull.
+test "after a mistake, a clinic is refused exactly when the model refuses it" (
+  seed: u64,
+  mistake: Mistake,
+  mistake_seed: u64,
+) {
+  var question = random_question(seed), rng = random.new(mistake_seed)
+  make_mistake(edit rng, edit question.clinic, mistake)
+  expect_as_modeled(question.clinic, question.through, question.policy)
+}
+
+// The tests above would still pass if an edit to the generator made its clinics dull.
 test "a few seeds reach every kind of block, minute and advice" {
   reports = List.filled_by(8, seed => {
     Question { clinic, through, policy } = random_question(u64(seed))
