@@ -1,5 +1,7 @@
 import ./helpers { during, monday_clinic, monday_files, on, release, visit }
+import ./random_clinic { random_question }
 import ./recurrence { Recurrence }
+import ./span { Span }
 
 fn with_block(row: Str) -> Files {
   Files { ..monday_files(), blocks: "surgeon,room,weekday,weeks,start,end,from,until\n{row}\n" }
@@ -77,4 +79,71 @@ test "a missing column, an empty file and half of a release's span are refused" 
   releases = "surgeon,room,date,start,end,notified\nAmin,Excimer,2026-03-16,11:00,,2026-03-02\n"
   expect problem(Files { ..monday_files(), releases })
     == "releases.csv, line 2: end must be a time from 00:00 to 24:00, in whole minutes"
+}
+
+fn time_cells(span: Span) -> Text { "{span}".replace("-", ",") }
+
+// Writes the columns weekday, weeks, from and until.
+fn recurrence_cells(when: Recurrence) -> Text {
+  weeks: Text = match when.weeks {
+    :all => "all"
+    :alternate(_) => "alternate"
+    :of_month(chosen) => chosen.map(week => week.label).join(" ")
+  }
+
+  limits = [when.first, when.last].map(limit => limit.map(date => "{date}") else "")
+  "{when.weekday.name},{weeks},{limits.join(",")}"
+}
+
+fn sheet(header: Str, rows: [Text]) -> Text { "{header}\n{rows.join("\n")}" }
+
+fn as_files(clinic: Clinic) -> Files {
+  Files {
+    rooms: sheet("room,weekday,weeks,from,until,start,end", clinic.openings.map(opening => {
+      "{opening.room},{recurrence_cells(opening.when)},{time_cells(opening.span)}"
+    })),
+    blocks: sheet("room,surgeon,weekday,weeks,from,until,start,end", clinic.blocks.map(block => {
+      "{block.room},{block.surgeon},{recurrence_cells(block.when)},{time_cells(block.span)}"
+    })),
+    holidays: sheet("date", clinic.holidays.map(date => "{date}")),
+    cases: sheet("room,surgeon,date,entry,exit", clinic.visits.map(case => {
+      "{case.room},{case.surgeon else ""},{case.date},{time_cells(case.span)}"
+    })),
+    calibrations: sheet("room,date,start,end", clinic.calibrations.map(work => {
+      "{work.room},{work.date},{time_cells(work.span)}"
+    })),
+    releases: sheet("room,surgeon,date,notified,start,end", clinic.releases.map(notice => {
+      "{notice.room},{notice.surgeon},{notice.date},{notice.notified},{time_cells(notice.span)}"
+    })),
+  }
+}
+
+test "every record of a whole clinic reads back from its files" (seed: u64) {
+  clinic = random_question(seed).clinic
+  expect read_clinic(as_files(clinic)) == clinic
+}
+
+test "a name has its first spelling in every file" {
+  usual = monday_files()
+  respelled = Files {
+    ..usual,
+    blocks: usual.blocks.replace("Excimer", "EXCIMER"),
+    cases: usual.cases.upper_ascii(),
+    calibrations: usual.calibrations.upper_ascii(),
+    releases: usual.releases.lower_ascii(),
+  }
+
+  expect read_clinic(respelled) == read_clinic(usual)
+}
+
+test "a row that's partly blank, short or long is refused, and isn't skipped" {
+  row = each(
+    ",2026-03-02,08:30,11:00",
+    "Excimer,,,",
+    ",,,11:00",
+    "Excimer,2026-03-02,08:30",
+    "Excimer,2026-03-02,08:30,11:00,Amin",
+  )
+  expect problem(with_cases("room,date,entry,exit\n,,,\n{row}\n"))
+    .starts_with("cases.csv, line 3: ")
 }
