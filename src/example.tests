@@ -1,5 +1,6 @@
-// The README's use of the library, on the clinic in example/.
+// The README's report and its use of the library, on the clinic in example/.
 import time { Date }
+import ./layout
 import ./records { Files, read_clinic }
 import ./report { Policy, analyze }
 
@@ -15,8 +16,8 @@ fn example_file(name: Str) -> Text {
   contents
 }
 
-test "with three days' notice, Dr Bell's late release is left out too" {
-  files = Files {
+fn example_files() -> Files {
+  Files {
     rooms: example_file("rooms.csv"),
     blocks: example_file("blocks.csv"),
     holidays: example_file("holidays.csv"),
@@ -24,7 +25,17 @@ test "with three days' notice, Dr Bell's late release is left out too" {
     calibrations: example_file("calibrations.csv"),
     releases: example_file("releases.csv"),
   }
+}
 
-  expect overall_scores(files, Date { year: 2026, month: 12, day: 31 })
+const year_end = Date { year: 2026, month: 12, day: 31 }
+const readme: Str = embed "../README.md"
+
+test "the README shows the example's whole report" {
+  printed = layout.as_text(analyze(read_clinic(example_files()), year_end))
+  expect readme.contains("```\n{printed}```")
+}
+
+test "with three days' notice, Dr Bell's late release is left out too" {
+  expect overall_scores(example_files(), year_end)
     == ["Dr Amin: 63.9%", "Dr Bell: 88.2%", "Dr Cho: 55.0%"]
 }

@@ -99,6 +99,32 @@ test "a bad record exits with 1, and prints no report" with scenarios {
   })
 }
 
+test "a bad block or release is refused with its room and date" with scenarios {
+  clinic = monday_files()
+  (file, contents, message) = each(
+    (
+      "blocks.csv",
+      clinic.blocks + "Bell,Excimer,Mon,3,11:59,13:00,,",
+      "Excimer, 2026-03-16: the blocks 08:00-12:00 and 11:59-13:00 overlap",
+    ),
+    (
+      "blocks.csv",
+      clinic.blocks + "Bell,Excimer,Tue,,08:00,09:00,,",
+      "Excimer, 2026-03-03: the block 08:00-09:00 runs outside the room's opening hours",
+    ),
+    (
+      "releases.csv",
+      clinic.releases + "Bell,Excimer,2026-04-06,08:00,09:00,2026-03-02",
+      "Excimer, 2026-04-06: Bell released 08:00-09:00, but has no block then",
+    ),
+  )
+  with_clinic(() => {
+    write_file("clinic/{file}", contents)
+    expect run_command("clinic --through 2026-04-06")
+      == CommandResult { exit_code: 1, stderr: "block-use: {message}\n" }
+  })
+}
+
 type FileName = rooms | blocks | holidays | cases | calibrations | releases
 
 // Changes one character of a valid file, or cuts the file short there.

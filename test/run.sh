@@ -14,6 +14,13 @@ printf 'surgeon,room,date,start,end,notified\n' > clinic/releases.csv
 grep -q '^Amin  *75.0%  *75.0%$' out
 grep -qF 'shorten to 08:00-11:00 (empty in 1 of 1)' out
 
+if [ -c /dev/full ]; then
+  code=0
+  "$PROGRAM" clinic --through 2026-03-02 > /dev/full 2> err || code=$?
+  test "$code" = 3
+  grep -qF 'the output is incomplete' err
+fi
+
 rm clinic/releases.csv
 code=0
 "$PROGRAM" clinic --through 2026-03-02 2> err || code=$?
