@@ -35,6 +35,54 @@ pub type RoomDay {
   claim every i in 0..@cases.size {
     every j in 0..i { @cases[j].span.end <= @cases[i].span.start }
   }
+  claim every i in 0..@sessions.size {
+    every j in 0..i { @sessions[j].span.end <= @sessions[i].span.start }
+  }
+  claim every session in @sessions { is_open_throughout(@hours, session.span) }
+
+spec fn are_apart(spans: [Span]) -> Bool {
+  every i in 0..spans.size {
+    every j in 0..i {
+      spans[j].end <= spans[i].start or spans[i].end <= spans[j].start
+    }
+  }
+}
+
+spec fn is_open_throughout(hours: [Span], span: Span) -> Bool {
+  every minute in span.start..span.end {
+    any open in hours { open.has(minute) }
+  }
+}
+
+pub spec fn is_possible_day(hours: [Span], sessions: [Session], cases: [Case]) -> Bool {
+  are_apart(sessions.map(session => session.span))
+    and are_apart(cases.map(case => case.span))
+    and every session in sessions { is_open_throughout(hours, session.span) }
+}
+
+// Says whether the surgeon has the session that overlaps the span most, or the earliest of those.
+spec fn is_likeliest(surgeon: Text?, sessions: [Session], span: Span) -> Bool {
+  if surgeon is none {
+    return every session in sessions { session.span.overlap(span) == 0 }
+  }
+
+  any best in sessions {
+    surgeon == best.surgeon and best.span.overlap(span) > 0 and every other in sessions {
+      other.span.overlap(span) < best.span.overlap(span)
+        or other.span.overlap(span) == best.span.overlap(span)
+          and best.span.start <= other.span.start
+    }
+  }
+}
+
+spec fn is_kept_as(logged: Case, kept: Case, sessions: [Session]) -> Bool {
+  kept.span == logged.span
+    and if logged.surgeon is none {
+      is_likeliest(kept.surgeon, sessions, logged.span)
+    } else {
+      kept.surgeon == logged.surgeon
+    }
+}
 
 // Takes its lists in any order. A case with no surgeon goes to the one whose session it overlaps
 // most, if there is one.
@@ -44,6 +92,23 @@ pub fn RoomDay.new(
   cases: [Case],
   turnover_allowance: Minute,
 ) -> RoomDay {
+  claim succeeds == is_possible_day(old hours, sessions, cases)
+  claim if succeeds {
+    result.hours == old hours
+      and is_permutation(result.sessions, sessions)
+      and result.turnover_allowance == turnover_allowance
+  }
+
+  // No case is lost, made up, moved or given to the wrong surgeon.
+  claim if succeeds {
+    (every logged in cases {
+      any kept in result.cases { is_kept_as(logged, kept, sessions) }
+    })
+      and every kept in result.cases {
+        any logged in cases { is_kept_as(logged, kept, sessions) }
+      }
+  }
+
   ordered_sessions = sessions.sorted_by(session => session.span.start)
   if first_overlap(ordered_sessions.map(session => session.span)) is some((a, b)) {
     fail Clash.sessions_overlap(a, b)
@@ -54,6 +119,10 @@ pub fn RoomDay.new(
       if not covers(hours, minute) { fail Clash.session_while_closed(session.span) }
     }
   }
+
+  prove every session in ordered_sessions { is_open_throughout(hours, session.span) }
+  prove every session in sessions { ordered_sessions.has(session) }
+  prove every session in sessions { is_open_throughout(hours, session.span) }
 
   ordered_cases = cases.sorted_by(case => case.span.start).map(case => Case {
     surgeon: case.surgeon else likeliest_surgeon(ordered_sessions, case.span),
@@ -75,6 +144,10 @@ fn first_overlap(spans: [Span]) -> (Span, Span)? {
     }
   }
 
+  claim if result is not none {
+    any i in 1..spans.size { spans[i].start < spans[i - 1].end }
+  }
+
   for next in 1..spans.size {
     if spans[next].start < spans[next - 1].end { return (spans[next - 1], spans[next]) }
   }
@@ -84,6 +157,12 @@ fn first_overlap(spans: [Span]) -> (Span, Span)? {
 
 // A tie goes to the earlier session, which is the one that the case began in.
 fn likeliest_surgeon(sessions: [Session], span: Span) -> Text? {
+  claim if every i in 0..sessions.size {
+    every j in 0..i { sessions[j].span.start <= sessions[i].span.start }
+  } {
+    is_likeliest(result, sessions, span)
+  }
+
   best = try sessions.max_by(session => session.span.overlap(span))
   if best.span.overlap(span) > 0 { best.surgeon } else { none }
 }
