@@ -25,7 +25,7 @@ pub fn Excuses.covers_all_of(self, session: Session) -> Bool {
   true
 }
 
-type Mark = used | turnover | calibration | released | unused
+pub type Mark = used | turnover | calibration | released | unused
 
 // Credit comes before excuses. If an excuse could take a credited minute out of both sides of the
 // score, as by calibrating between two cases, it would lower that score.
@@ -54,6 +54,9 @@ pub fn BlockUse.of_session(day: RoomDay, session: Session, excuses: Excuses) -> 
   claim result.allocated() == session.span.length()
   claim result.credited() == credited_minutes(day, session, session.span.end)
   claim result.unused == unused_minutes(day, session, excuses, session.span.end)
+  claim every kind: Mark {
+    result.minutes(kind) == marked_minutes(kind, day, session, excuses, session.span.end)
+  }
 
   var use = BlockUse {}
   for minute in session.span.start..session.span.end {
@@ -61,6 +64,9 @@ pub fn BlockUse.of_session(day: RoomDay, session: Session, excuses: Excuses) -> 
       == minute - session.span.start
     invariant use.used + use.turnover == credited_minutes(day, session, minute)
     invariant use.unused == unused_minutes(day, session, excuses, minute)
+    invariant every kind: Mark {
+      use.minutes(kind) == marked_minutes(kind, day, session, excuses, minute)
+    }
 
     match mark(day, session, excuses, minute) {
       :used => use.used += 1
@@ -122,6 +128,47 @@ spec fn unused_minutes(day: RoomDay, session: Session, excuses: Excuses, end: In
   range_list(session.span.start, end).count(minute => {
     not is_credited(day, minute) and not is_excused(excuses, session.surgeon, minute)
   })
+}
+
+pub spec fn BlockUse.minutes(self, kind: Mark) -> Int {
+  match kind {
+    :used => @used
+    :turnover => @turnover
+    :calibration => @calibration
+    :released => @released
+    :unused => @unused
+  }
+}
+
+// `minute` is one of the session's.
+spec fn is_marked(
+  kind: Mark,
+  day: RoomDay,
+  session: Session,
+  excuses: Excuses,
+  minute: Int,
+) -> Bool {
+  is_spare = not is_credited(day, minute)
+  is_calibrating = any span in excuses.calibrations { span.has(minute) }
+  match kind {
+    :used => any case in day.cases { case.span.has(minute) and case.surgeon == session.surgeon }
+    :turnover => day.activity(minute) is :turnover
+    :calibration => is_spare and is_calibrating
+    :released => is_spare and not is_calibrating and is_excused(excuses, session.surgeon, minute)
+    :unused => is_spare and not is_excused(excuses, session.surgeon, minute)
+  }
+}
+
+// Counts the session's minutes before `end` that are of this kind.
+pub spec fn marked_minutes(
+  kind: Mark,
+  day: RoomDay,
+  session: Session,
+  excuses: Excuses,
+  end: Int,
+) -> Int {
+  range_list(session.span.start, end)
+    .count(minute => is_marked(kind, day, session, excuses, minute))
 }
 
 // The next three lemmas show that no release or calibration lowers a score, for any number of

@@ -213,8 +213,36 @@ pub fn RoomDay.activity(self, minute: Int) -> Activity {
   :idle
 }
 
+pub spec fn spillover_minutes(day: RoomDay, case: Case) -> Int {
+  range_list(case.span.start, case.span.end).count(minute => not day.is_own_time(case, minute))
+}
+
+// Sessions never overlap, so adding up their overlaps with a case counts no minute twice.
+proof fn overlaps_add_up(sessions: [Session], case: Case) {
+  require every i in 0..sessions.size {
+    every j in 0..i { sessions[j].span.end <= sessions[i].span.start }
+  }
+
+  claim sessions
+      .filter(session => case.surgeon == session.surgeon)
+      .sum(session => Int(session.span.overlap(case.span)))
+    == range_list(case.span.start, case.span.end).count(minute => any session in sessions {
+      session.span.has(minute) and case.surgeon == session.surgeon
+    })
+
+  if sessions.last() is some(last) {
+    overlaps_add_up(sessions[..sessions.size - 1], case)
+    prove every end in case.span.start..=case.span.end {
+      range_list(case.span.start, end).count(minute => last.span.has(minute))
+        == max(min(last.span.end, end) - max(last.span.start, case.span.start), 0)
+    }
+  }
+}
+
 // Returns how much of a case is outside its surgeon's blocks, whether or not the room is open.
 pub fn RoomDay.spillover_of(self, case: Case) -> Int {
+  claim result == spillover_minutes(self, case) by { overlaps_add_up(@sessions, case) }
+
   own_sessions = @sessions.filter(session => case.surgeon == session.surgeon)
   case.span.length() - own_sessions.sum(session => Int(session.span.overlap(case.span)))
 }
