@@ -52,7 +52,32 @@ pub data Recurrence {
   last: Date? = none,
 }
 
+// Says whether the date's month also has the day that's this many weeks later.
+spec fn month_has(date: Date, weeks_later: Int) -> Bool {
+  1 <= date.day + 7 * weeks_later <= time.month_length(date.year, date.month)
+}
+
+pub spec fn Recurrence.falls_on(self, date: Date) -> Bool {
+  opaque
+  if time.weekday_of(date) != Int(@weekday) + 1 { return false }
+  if @first is some(first) and date < first { return false }
+  if @last is some(last) and last < date { return false }
+  match @weeks {
+    :all => true
+    :of_month(weeks) => any week in weeks {
+      if week is :last {
+        not month_has(date, 1)
+      } else {
+        month_has(date, -Int(week)) and not month_has(date, -Int(week) - 1)
+      }
+    }
+    :alternate(anchor) => (time.epoch_day(date) - time.epoch_day(anchor)).floor_div(7) % 2 == 0
+  }
+}
+
 pub fn Recurrence.has(self, date: Date) -> Bool {
+  claim result == @falls_on(date)
+
   Weekday.of_date(date) == @weekday
     and (@first else date) <= date <= (@last else date)
     and @weeks.has(date)

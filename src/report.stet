@@ -49,9 +49,23 @@ pub fn analyze(clinic: Clinic, through: Date, policy: Policy = Policy {}) -> Rep
   report
 }
 
+pub spec fn is_reported(date: Date, clinic: Clinic, through: Date, months: Int) -> Bool {
+  date <= through
+    and 12 * (through.year - date.year) + through.month - date.month < months
+    and (any visit in clinic.visits { visit.date <= date })
+    and any visit in clinic.visits { date <= visit.date }
+}
+
 // Days before the log's first case or after its last are left out. Otherwise a log that's new or
 // out of date would make every block look empty.
 fn logged_period(clinic: Clinic, through: Date, months: Count) -> Period? {
+  claim every date: Date {
+    (result is some(period) and period.first <= date <= period.last)
+      == is_reported(date, clinic, through, months)
+  }
+
+  claim if result is some(period) { period.first <= period.last }
+
   dates = clinic.visits.map(visit => visit.date)
   log = Period { first: try dates.min(), last: try dates.max() }
 
