@@ -1,7 +1,9 @@
 // The records that the manager supplies, and how to look up one room's day in them.
+part clinic_spec
+
 import time { Date }
 import ./block_use { Excuses, Notice }
-import ./day { Case, Clash, RoomDay, Session }
+import ./day { Case, Clash, RoomDay, Session, is_possible_day }
 import ./recurrence { Recurrence }
 import ./span { Minute, Span }
 
@@ -58,8 +60,25 @@ pub type Room {
 
 // Returns the rooms in the order of their first openings.
 pub fn Clinic.rooms(self) -> List<Room> {
+  claim succeeds == @has_every_room()
+  claim if succeeds {
+    result.all_distinct(room => room.name)
+      and (every opening in @openings {
+        any room in result { room.name == opening.room }
+      })
+      and every room in result { @has_room(room.name) and room.is_share_of(self) }
+  }
+
   var rooms = Map<Text, Room>()
-  for opening in @openings {
+  for at, opening in @openings {
+    invariant every name, room in rooms {
+      room.name == name and room.holds(@holidays, @openings[..at], [], [], [], [])
+    }
+
+    invariant every name: Text {
+      rooms.has(name) == any done in @openings[..at] { done.room == name }
+    }
+
     edit room = rooms.get_or_insert_by(opening.room, () => Room {
       name: opening.room,
       holidays: Set.of(@holidays),
@@ -68,24 +87,60 @@ pub fn Clinic.rooms(self) -> List<Room> {
     room.openings.push(opening)
   }
 
-  for block in @blocks {
+  for at, block in @blocks {
+    invariant every done in @blocks[..at] { @has_room(done.room) }
+    invariant every name, room in rooms {
+      room.name == name and room.holds(@holidays, @openings, @blocks[..at], [], [], [])
+    }
+
+    invariant every name: Text { rooms.has(name) == @has_room(name) }
+
     edit room = rooms.get(block.room) else fail BadRecord.unknown_room(block.room)
     room.blocks.push(block)
   }
 
-  for visit in @visits {
+  for at, visit in @visits {
+    invariant every done in @visits[..at] { @has_room(done.room) }
+    invariant every name, room in rooms {
+      room.name == name and room.holds(@holidays, @openings, @blocks, @visits[..at], [], [])
+    }
+
+    invariant every name: Text { rooms.has(name) == @has_room(name) }
+
     edit room = rooms.get(visit.room) else fail BadRecord.unknown_room(visit.room)
     room.cases.get_or_insert(visit.date, []).push(Case { surgeon: visit.surgeon, span: visit.span })
   }
 
-  for calibration in @calibrations {
+  for at, calibration in @calibrations {
+    invariant every done in @calibrations[..at] { @has_room(done.room) }
+    invariant every name, room in rooms {
+      room.name == name
+        and room.holds(@holidays, @openings, @blocks, @visits, @calibrations[..at], [])
+    }
+
+    invariant every name: Text { rooms.has(name) == @has_room(name) }
+
     edit room = rooms.get(calibration.room) else fail BadRecord.unknown_room(calibration.room)
     room.calibrations.get_or_insert(calibration.date, []).push(calibration.span)
   }
 
-  for release in @releases {
+  for at, release in @releases {
+    invariant every done in @releases[..at] { @has_room(done.room) }
+    invariant every name, room in rooms {
+      room.name == name
+        and room.holds(@holidays, @openings, @blocks, @visits, @calibrations, @releases[..at])
+    }
+
+    invariant every name: Text { rooms.has(name) == @has_room(name) }
+
     edit room = rooms.get(release.room) else fail BadRecord.unknown_room(release.room)
     room.releases.get_or_insert(release.date, []).push(release)
+  }
+
+  prove @has_every_room()
+  prove every opening in @openings { rooms.has(opening.room) }
+  prove every name, _ in rooms {
+    any room in rooms.values() { room.name == name }
   }
 
   rooms.values()
