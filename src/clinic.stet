@@ -147,10 +147,24 @@ pub fn Clinic.rooms(self) -> List<Room> {
 }
 
 pub fn Room.has_session(self, block: Block, date: Date) -> Bool {
+  claim every clinic: Clinic {
+    if @is_share_of(clinic) { result == clinic.takes_place(block.when, date) }
+  }
+
   block.when.has(date) and not @holidays.has(date)
 }
 
 pub fn Room.day(self, date: Date, turnover_allowance: Minute) -> RoomDay {
+  claim every clinic: Clinic {
+    if @is_share_of(clinic) { succeeds == clinic.has_no_clash(@name, date) }
+  }
+
+  claim every clinic: Clinic {
+    if succeeds and @is_share_of(clinic) {
+      result == clinic.day_of(@name, date, turnover_allowance)
+    }
+  }
+
   openings = @openings.filter(opening => opening.when.has(date) and not @holidays.has(date))
   sessions = @blocks.filter(block => @has_session(block, date)).map(block => block.session())
   RoomDay(
@@ -164,6 +178,14 @@ pub fn Room.day(self, date: Date, turnover_allowance: Minute) -> RoomDay {
 }
 
 pub fn Room.excuses(self, date: Date, days_required: Int) -> Excuses {
+  claim every clinic: Clinic {
+    if @is_share_of(clinic) { succeeds == clinic.releases_are_held(@name, date) }
+  }
+
+  claim every clinic: Clinic {
+    if succeeds and @is_share_of(clinic) { result == clinic.excuses_on(@name, date, days_required) }
+  }
+
   var notices = List<Notice>()
   for release in @releases.get(date) else [] {
     // Passing over a mistyped release would cost the surgeon their credit for it.

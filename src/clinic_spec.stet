@@ -70,3 +70,50 @@ spec fn Room.holds(
         and (@releases.get(date) else []) == releases_on(releases, @name, date)
     }
 }
+
+// Unlike the constructor, this has a value for every input, so a claim can add up over days.
+fn day_if_possible(
+  hours: [Span],
+  sessions: [Session],
+  cases: [Case],
+  allowance: Minute,
+) -> RoomDay? {
+  RoomDay(hours, sessions, cases, allowance) catch _ { return none }
+}
+
+pub spec fn Clinic.day_of(self, room: Str, date: Date, allowance: Minute) -> RoomDay? {
+  day_if_possible(
+    @hours_on(room, date),
+    @sessions_on(room, date),
+    cases_on(@visits, room, date),
+    allowance,
+  )
+}
+
+pub spec fn Clinic.has_no_clash(self, room: Str, date: Date) -> Bool {
+  is_possible_day(@hours_on(room, date), @sessions_on(room, date), cases_on(@visits, room, date))
+}
+
+spec fn Release.notice(self) -> Notice {
+  Notice { surgeon: @surgeon, span: @span, days_ahead: @date.day_number() - @notified.day_number() }
+}
+
+pub spec fn Clinic.excuses_on(self, room: Str, date: Date, days_required: Int) -> Excuses {
+  Excuses {
+    calibrations: calibrations_on(@calibrations, room, date),
+    notices: releases_on(@releases, room, date).map(release => release.notice()),
+    days_required,
+  }
+}
+
+pub spec fn Clinic.releases_are_held(self, room: Str, date: Date) -> Bool {
+  every release in releases_on(@releases, room, date) {
+    any block in @blocks {
+      block.room == room
+        and block.surgeon == release.surgeon
+        and block.when.falls_on(date)
+        and block.span.start < release.span.end
+        and release.span.start < block.span.end
+    }
+  }
+}
