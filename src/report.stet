@@ -1,7 +1,8 @@
 // The library's entry point: `analyze` turns a clinic's records into a report.
 import time { Date, YearMonth }
-import ./block_use { BlockUse }
+import ./block_use { BlockUse, Excuses }
 import ./clinic { Block, Clinic, Room }
+import ./day { RoomDay }
 import ./room_use { RoomUse }
 import ./span { Minute }
 import ./trims { Advice, Count, EmptyEdges, TrimRule }
@@ -82,20 +83,9 @@ fn Report.add_room(edit self, room: Room, through: Date, policy: Policy) {
     day = room.day(date, policy.turnover_allowance)
     excuses = room.excuses(date, policy.notice_days)
     room_use.add_day(day, excuses.calibrations)
-    for case in day.cases {
-      if case.surgeon is some(name) {
-        @surgeons.get_or_insert(name, SurgeonUse {}).spillover += day.spillover_of(case)
-      }
-    }
-
-    for index, block in room.blocks {
-      if not room.has_session(block, date) { continue }
-      use = BlockUse.of_session(day, block.session(), excuses)
-      @surgeons.get_or_insert(block.surgeon, SurgeonUse {}).add(date.year_month(), use)
-      if EmptyEdges.of_session(day, block.session(), excuses) is some(edges) {
-        histories[index].push(edges)
-      }
-    }
+    add_spillover(edit @surgeons, day)
+    score_sessions(edit @surgeons, room, date, day, excuses)
+    extend_histories(edit histories, room, date, day, excuses)
   }
 
   @rooms[room.name] = room_use
@@ -106,6 +96,46 @@ fn Report.add_room(edit self, room: Room, through: Date, policy: Policy) {
       advice: trims.advise(block.span, histories[index], policy.trims),
       sessions_looked_at: min(histories[index].size, policy.trims.lookback),
     })
+  }
+}
+
+fn add_spillover(edit surgeons: Map<Text, SurgeonUse>, day: RoomDay) {
+  for case in day.cases {
+    if case.surgeon is some(name) {
+      surgeons.get_or_insert(name, SurgeonUse {}).spillover += day.spillover_of(case)
+    }
+  }
+}
+
+fn score_sessions(
+  edit surgeons: Map<Text, SurgeonUse>,
+  room: Room,
+  date: Date,
+  day: RoomDay,
+  excuses: Excuses,
+) {
+  for block in room.blocks {
+    if not room.has_session(block, date) { continue }
+    use = BlockUse.of_session(day, block.session(), excuses)
+    surgeons.get_or_insert(block.surgeon, SurgeonUse {}).add(date.year_month(), use)
+  }
+}
+
+// There's a history for each of the room's blocks.
+fn extend_histories(
+  edit histories: [List<EmptyEdges>],
+  room: Room,
+  date: Date,
+  day: RoomDay,
+  excuses: Excuses,
+) {
+  require histories.size == room.blocks.size
+
+  for index, block in room.blocks {
+    if not room.has_session(block, date) { continue }
+    if EmptyEdges.of_session(day, block.session(), excuses) is some(edges) {
+      histories[index].push(edges)
+    }
   }
 }
 
