@@ -1,10 +1,12 @@
 // The library's entry point: `analyze` turns a clinic's records into a report.
+part report_spec
+
 import time { Date, YearMonth }
 import ./block_use { BlockUse, Excuses }
-import ./clinic { Block, Clinic, Room }
+import ./clinic { Block, Clinic, Room, calibrations_on }
 import ./day { RoomDay }
-import ./room_use { RoomUse }
-import ./span { Minute }
+import ./room_use { Figure, RoomUse, figure_minutes }
+import ./span { Minute, minutes_per_day }
 import ./trims { Advice, Count, EmptyEdges, TrimRule }
 
 pub type Days = Int where it >= 0, "can't be negative"
@@ -44,17 +46,59 @@ pub NoCases is Shown {
 
 // Reports on the `policy.months` that end with `through`, as far as the log of cases covers them.
 pub fn analyze(clinic: Clinic, through: Date, policy: Policy = Policy {}) -> Report {
-  period = logged_period(clinic, through, policy.months) else fail NoCases {}
-  var report = Report { period }
-  for room in clinic.rooms() { report.add_room(room, through, policy) }
-  report
-}
+  // There's a report exactly when the period has a day, and no record has to be refused.
+  claim succeeds
+    == ((any date: Date { is_reported(date, clinic, through, policy.months) })
+      and clinic.has_every_room()
+      and every date: Date {
+        if is_reported(date, clinic, through, policy.months) {
+          every opening in clinic.openings { is_sound_day(clinic, opening.room, date) }
+        }
+      })
 
-pub spec fn is_reported(date: Date, clinic: Clinic, through: Date, months: Int) -> Bool {
-  date <= through
-    and 12 * (through.year - date.year) + through.month - date.month < months
-    and (any visit in clinic.visits { visit.date <= date })
-    and any visit in clinic.visits { date <= visit.date }
+  claim if succeeds {
+    every date: Date {
+      result.period.dates().has(date) == is_reported(date, clinic, through, policy.months)
+    }
+  }
+
+  // Each room's figures are those of its own days in the period.
+  claim if succeeds {
+    (every name: Text { result.rooms.has(name) == clinic.has_room(name) })
+      and every name, use in result.rooms {
+        is_use_of_room(use, clinic, policy, name, result.period.dates())
+      }
+  }
+
+  period = logged_period(clinic, through, policy.months) else fail NoCases {}
+  spec dates = period.dates()
+  prove every date: Date {
+    dates.has(date) == is_reported(date, clinic, through, policy.months)
+  } by {
+    time.epoch_day_is_monotonic(date, period.first)
+    time.epoch_day_is_monotonic(period.last, date)
+  }
+
+  prove dates.has(period.first)
+
+  rooms = clinic.rooms()
+  var report = Report { period }
+  for at, room in rooms {
+    invariant report.period == period
+    invariant every done in rooms[..at] {
+      every date in dates { is_sound_day(clinic, done.name, date) }
+    }
+
+    invariant every name: Text {
+      report.rooms.has(name) == any done in rooms[..at] { done.name == name }
+    }
+
+    invariant every name, use in report.rooms { is_use_of_room(use, clinic, policy, name, dates) }
+
+    report.add_room(room, through, policy, proof_only(clinic))
+  }
+
+  report
 }
 
 // Days before the log's first case or after its last are left out. Otherwise a log that's new or
@@ -77,9 +121,30 @@ fn logged_period(clinic: Clinic, through: Date, months: Count) -> Period? {
   if first <= last { Period { first, last } } else { none }
 }
 
-fn Report.add_room(edit self, room: Room, through: Date, policy: Policy) {
+fn Report.add_room(
+  edit self,
+  room: Room,
+  through: Date,
+  policy: Policy,
+  clinic: ProofOnly<Clinic>,
+) {
+  proved require room.is_share_of(clinic)
+
+  spec dates = (old @period).dates()
+  claim @period == old @period
+  claim succeeds == every date in dates { is_sound_day(clinic, room.name, date) }
+  claim if succeeds {
+    (@rooms.get(room.name) is some(use) and is_use_of_room(use, clinic, policy, room.name, dates))
+      and every other: Text {
+        other == room.name or @rooms.get(other) == (old @rooms).get(other)
+      }
+  }
+
   var room_use = RoomUse(), histories = List.filled(room.blocks.size, List<EmptyEdges>())
-  for date in @period.first.through(@period.last) {
+  for at, date in @period.first.through(@period.last) {
+    invariant every done in dates[..at] { is_sound_day(clinic, room.name, done) }
+    invariant is_use_of_room(room_use, clinic, policy, room.name, dates[..at])
+
     day = room.day(date, policy.turnover_allowance)
     excuses = room.excuses(date, policy.notice_days)
     room_use.add_day(day, excuses.calibrations)
