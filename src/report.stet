@@ -1,8 +1,8 @@
 // The library's entry point: `analyze` turns a clinic's records into a report.
-part report_spec
+part report_spec, report_lemmas
 
 import time { Date, YearMonth }
-import ./block_use { BlockUse, Excuses }
+import ./block_use { BlockUse, Excuses, Mark, marked_minutes }
 import ./clinic { Block, Clinic, Room, calibrations_on }
 import ./day { RoomDay }
 import ./room_use { Figure, RoomUse, figure_minutes }
@@ -70,6 +70,14 @@ pub fn analyze(clinic: Clinic, through: Date, policy: Policy = Policy {}) -> Rep
       }
   }
 
+  // Every session in the period is scored once, for its own surgeon, in its month and in total.
+  claim if succeeds {
+    every cell: Cell {
+      reported(cell, result.surgeons)
+        == block_minutes(cell, clinic, policy, clinic.blocks, result.period.dates())
+    }
+  }
+
   period = logged_period(clinic, through, policy.months) else fail NoCases {}
   spec dates = period.dates()
   prove every date: Date {
@@ -94,8 +102,27 @@ pub fn analyze(clinic: Clinic, through: Date, policy: Policy = Policy {}) -> Rep
     }
 
     invariant every name, use in report.rooms { is_use_of_room(use, clinic, policy, name, dates) }
+    invariant every cell: Cell {
+      reported(cell, report.surgeons)
+        == rooms[..at].sum(done => block_minutes(cell, clinic, policy, done.blocks, dates))
+    }
 
     report.add_room(room, through, policy, proof_only(clinic))
+  }
+
+  prove every block in clinic.blocks {
+    any room in rooms { room.name == block.room }
+  }
+
+  prove every cell: Cell {
+    rooms.sum(room => block_minutes(cell, clinic, policy, room.blocks, dates))
+      == block_minutes(cell, clinic, policy, clinic.blocks, dates)
+  } by {
+    sum_by_room(
+      clinic,
+      rooms,
+      block => dates.sum(date => session_minutes(cell, clinic, policy, block, date)),
+    )
   }
 
   report
@@ -140,10 +167,22 @@ fn Report.add_room(
       }
   }
 
+  claim if succeeds {
+    every cell: Cell {
+      reported(cell, @surgeons)
+        == reported(cell, old @surgeons) + block_minutes(cell, clinic, policy, room.blocks, dates)
+    }
+  }
+
   var room_use = RoomUse(), histories = List.filled(room.blocks.size, List<EmptyEdges>())
   for at, date in @period.first.through(@period.last) {
     invariant every done in dates[..at] { is_sound_day(clinic, room.name, done) }
     invariant is_use_of_room(room_use, clinic, policy, room.name, dates[..at])
+    invariant every cell: Cell {
+      reported(cell, @surgeons)
+        == reported(cell, old @surgeons)
+          + block_minutes(cell, clinic, policy, room.blocks, dates[..at])
+    }
 
     day = room.day(date, policy.turnover_allowance)
     excuses = room.excuses(date, policy.notice_days)
@@ -165,11 +204,28 @@ fn Report.add_room(
 }
 
 fn add_spillover(edit surgeons: Map<Text, SurgeonUse>, day: RoomDay) {
+  claim every cell: Cell { reported(cell, surgeons) == reported(cell, old surgeons) }
+
   for case in day.cases {
+    invariant every cell: Cell { reported(cell, surgeons) == reported(cell, old surgeons) }
+
     if case.surgeon is some(name) {
       surgeons.get_or_insert(name, SurgeonUse {}).spillover += day.spillover_of(case)
     }
   }
+}
+
+spec fn added_to(
+  cell: Cell,
+  room: Room,
+  block: Block,
+  date: Date,
+  day: RoomDay,
+  excuses: Excuses,
+) -> Int {
+  if block.surgeon != cell.surgeon or not room.has_session(block, date) { return 0 }
+  if cell.month is some(only) and only != date.year_month() { return 0 }
+  marked_minutes(cell.kind, day, block.session(), excuses, block.span.end)
 }
 
 fn score_sessions(
@@ -179,7 +235,19 @@ fn score_sessions(
   day: RoomDay,
   excuses: Excuses,
 ) {
-  for block in room.blocks {
+  claim every cell: Cell {
+    reported(cell, surgeons)
+      == reported(cell, old surgeons)
+        + room.blocks.sum(block => added_to(cell, room, block, date, day, excuses))
+  }
+
+  for at, block in room.blocks {
+    invariant every cell: Cell {
+      reported(cell, surgeons)
+        == reported(cell, old surgeons)
+          + room.blocks[..at].sum(done => added_to(cell, room, done, date, day, excuses))
+    }
+
     if not room.has_session(block, date) { continue }
     use = BlockUse.of_session(day, block.session(), excuses)
     surgeons.get_or_insert(block.surgeon, SurgeonUse {}).add(date.year_month(), use)
@@ -205,6 +273,14 @@ fn extend_histories(
 }
 
 fn SurgeonUse.add(edit self, month: YearMonth, use: BlockUse) {
+  claim every asked: YearMonth? {
+    every kind: Mark {
+      @minutes(asked, kind)
+        == (old self).minutes(asked, kind)
+          + if (asked else month) == month { use.minutes(kind) } else { 0 }
+    }
+  }
+
   edit month_use = @months.get_or_insert(month, BlockUse {})
   month_use = month_use.plus(use)
   @total = @total.plus(use)

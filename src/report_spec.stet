@@ -30,3 +30,44 @@ spec fn is_use_of_room(
     use.minutes(figure) == dates.sum(date => room_minutes(figure, clinic, policy, room, date))
   }
 }
+
+// One of a surgeon's figures, for one month or, if that's none, for the whole period.
+data Cell { surgeon: Text, month: YearMonth?, kind: Mark }
+
+spec fn SurgeonUse.minutes(self, month: YearMonth?, kind: Mark) -> Int {
+  if month is some(only) {
+    (@months.get(only) else BlockUse {}).minutes(kind)
+  } else {
+    @total.minutes(kind)
+  }
+}
+
+spec fn reported(cell: Cell, surgeons: Map<Text, SurgeonUse>) -> Int {
+  use = surgeons.get(cell.surgeon) else return 0
+  use.minutes(cell.month, cell.kind)
+}
+
+// What the block's session on this date, if it has one, adds to the cell.
+spec fn session_minutes(
+  cell: Cell,
+  clinic: Clinic,
+  policy: Policy,
+  block: Block,
+  date: Date,
+) -> Int {
+  if block.surgeon != cell.surgeon or not clinic.takes_place(block.when, date) { return 0 }
+  if cell.month is some(only) and (only.year != date.year or only.month != date.month) { return 0 }
+  day = clinic.day_of(block.room, date, policy.turnover_allowance) else return 0
+  excuses = clinic.excuses_on(block.room, date, policy.notice_days)
+  marked_minutes(cell.kind, day, block.session(), excuses, block.span.end)
+}
+
+spec fn block_minutes(
+  cell: Cell,
+  clinic: Clinic,
+  policy: Policy,
+  blocks: [Block],
+  dates: [Date],
+) -> Int {
+  blocks.sum(block => dates.sum(date => session_minutes(cell, clinic, policy, block, date)))
+}
