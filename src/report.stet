@@ -2,7 +2,7 @@
 part report_spec, report_lemmas
 
 import time { Date, YearMonth }
-import ./block_use { BlockUse, Excuses, Mark, marked_minutes }
+import ./block_use { BlockUse, Excuses, Mark, is_excused, marked_minutes }
 import ./clinic { Block, Clinic, Room, calibrations_on }
 import ./day { RoomDay }
 import ./room_use { Figure, RoomUse, figure_minutes }
@@ -78,6 +78,13 @@ pub fn analyze(clinic: Clinic, through: Date, policy: Policy = Policy {}) -> Rep
     }
   }
 
+  // Each block that hasn't ended gets advice, from just its own sessions that count, oldest first.
+  claim if succeeds {
+    (every block: Block {
+      is_advised(block, result.blocks) == (clinic.blocks.has(block) and is_current(block, through))
+    }) and every entry in result.blocks { is_from_history(entry, clinic, policy, result.period) }
+  }
+
   period = logged_period(clinic, through, policy.months) else fail NoCases {}
   spec dates = period.dates()
   prove every date: Date {
@@ -105,6 +112,12 @@ pub fn analyze(clinic: Clinic, through: Date, policy: Policy = Policy {}) -> Rep
     invariant every cell: Cell {
       reported(cell, report.surgeons)
         == rooms[..at].sum(done => block_minutes(cell, clinic, policy, done.blocks, dates))
+    }
+
+    invariant every entry in report.blocks { is_from_history(entry, clinic, policy, period) }
+    invariant every block: Block {
+      is_advised(block, report.blocks)
+        == (is_current(block, through) and any done in rooms[..at] { done.blocks.has(block) })
     }
 
     report.add_room(room, through, policy, proof_only(clinic))
@@ -174,6 +187,17 @@ fn Report.add_room(
     }
   }
 
+  claim if succeeds {
+    (every entry in @blocks {
+      (old @blocks).has(entry) or is_from_history(entry, clinic, policy, @period)
+    })
+      and every block: Block {
+        is_advised(block, @blocks)
+          == (is_advised(block, old @blocks)
+            or room.blocks.has(block) and is_current(block, through))
+      }
+  }
+
   var room_use = RoomUse(), histories = List.filled(room.blocks.size, List<EmptyEdges>())
   for at, date in @period.first.through(@period.last) {
     invariant every done in dates[..at] { is_sound_day(clinic, room.name, done) }
@@ -182,6 +206,11 @@ fn Report.add_room(
       reported(cell, @surgeons)
         == reported(cell, old @surgeons)
           + block_minutes(cell, clinic, policy, room.blocks, dates[..at])
+    }
+
+    invariant histories.size == room.blocks.size
+    invariant every index, block in room.blocks {
+      histories[index] == history_of(clinic, policy, block, dates[..at])
     }
 
     day = room.day(date, policy.turnover_allowance)
@@ -194,6 +223,16 @@ fn Report.add_room(
 
   @rooms[room.name] = room_use
   for index, block in room.blocks {
+    invariant every entry in @blocks {
+      (old @blocks).has(entry) or is_from_history(entry, clinic, policy, @period)
+    }
+
+    invariant every other: Block {
+      is_advised(other, @blocks)
+        == (is_advised(other, old @blocks)
+          or room.blocks[..index].has(other) and is_current(other, through))
+    }
+
     if block.when.has_ended_by(through) { continue }
     @blocks.push(BlockAdvice {
       block,
@@ -263,6 +302,15 @@ fn extend_histories(
   excuses: Excuses,
 ) {
   require histories.size == room.blocks.size
+
+  claim every index, block in room.blocks {
+    if room.has_session(block, date)
+        and EmptyEdges.of_session(day, block.session(), excuses) is some(edges) {
+      histories[index] == (old histories)[index] + [edges]
+    } else {
+      histories[index] == (old histories)[index]
+    }
+  }
 
   for index, block in room.blocks {
     if not room.has_session(block, date) { continue }

@@ -71,3 +71,44 @@ spec fn block_minutes(
 ) -> Int {
   blocks.sum(block => dates.sum(date => session_minutes(cell, clinic, policy, block, date)))
 }
+
+// Says whether the block has a session on this date, and some of it isn't excused.
+spec fn counts_for_advice(clinic: Clinic, policy: Policy, block: Block, date: Date) -> Bool {
+  excuses = clinic.excuses_on(block.room, date, policy.notice_days)
+  clinic.takes_place(block.when, date) and any minute in block.span.start..block.span.end {
+    not is_excused(excuses, block.surgeon, minute)
+  }
+}
+
+spec fn edges_on(clinic: Clinic, policy: Policy, block: Block, date: Date) -> EmptyEdges {
+  // A session that counts, in a clinic that isn't refused, never falls back on this.
+  nothing = EmptyEdges { start: 0, end: 0 }
+  day = clinic.day_of(block.room, date, policy.turnover_allowance) else return nothing
+  excuses = clinic.excuses_on(block.room, date, policy.notice_days)
+  EmptyEdges.of_session(day, block.session(), excuses) else nothing
+}
+
+spec fn history_of(clinic: Clinic, policy: Policy, block: Block, dates: [Date]) -> [EmptyEdges] {
+  dates
+    .filter(date => counts_for_advice(clinic, policy, block, date))
+    .map(date => edges_on(clinic, policy, block, date))
+}
+
+spec fn is_from_history(
+  entry: BlockAdvice,
+  clinic: Clinic,
+  policy: Policy,
+  period: Period,
+) -> Bool {
+  history = history_of(clinic, policy, entry.block, period.dates())
+  entry.advice == trims.advise(entry.block.span, history, policy.trims)
+    and entry.sessions_looked_at == min(history.size, policy.trims.lookback)
+}
+
+spec fn is_current(block: Block, through: Date) -> Bool {
+  if block.when.last is some(last) { through < last } else { true }
+}
+
+spec fn is_advised(block: Block, entries: [BlockAdvice]) -> Bool {
+  any entry in entries { entry.block == block }
+}
