@@ -4,7 +4,7 @@ part report_spec, report_lemmas
 import time { Date, YearMonth }
 import ./block_use { BlockUse, Excuses, Mark, is_excused, marked_minutes }
 import ./clinic { Block, Clinic, Room, calibrations_on }
-import ./day { RoomDay }
+import ./day { Case, RoomDay, spillover_minutes }
 import ./room_use { Figure, RoomUse, figure_minutes }
 import ./span { Minute, minutes_per_day }
 import ./trims { Advice, Count, EmptyEdges, TrimRule }
@@ -78,6 +78,13 @@ pub fn analyze(clinic: Clinic, through: Date, policy: Policy = Policy {}) -> Rep
     }
   }
 
+  claim if succeeds {
+    every name: Text {
+      reported_spillover(name, result.surgeons) == clinic.rooms()
+        .sum(room => spillover_in(name, clinic, policy, room.name, result.period.dates()))
+    }
+  }
+
   // Each block that hasn't ended gets advice, from just its own sessions that count, oldest first.
   claim if succeeds {
     (every block: Block {
@@ -112,6 +119,11 @@ pub fn analyze(clinic: Clinic, through: Date, policy: Policy = Policy {}) -> Rep
     invariant every cell: Cell {
       reported(cell, report.surgeons)
         == rooms[..at].sum(done => block_minutes(cell, clinic, policy, done.blocks, dates))
+    }
+
+    invariant every name: Text {
+      reported_spillover(name, report.surgeons)
+        == rooms[..at].sum(done => spillover_in(name, clinic, policy, done.name, dates))
     }
 
     invariant every entry in report.blocks { is_from_history(entry, clinic, policy, period) }
@@ -198,6 +210,14 @@ fn Report.add_room(
       }
   }
 
+  claim if succeeds {
+    every name: Text {
+      reported_spillover(name, @surgeons)
+        == reported_spillover(name, old @surgeons)
+          + spillover_in(name, clinic, policy, room.name, dates)
+    }
+  }
+
   var room_use = RoomUse(), histories = List.filled(room.blocks.size, List<EmptyEdges>())
   for at, date in @period.first.through(@period.last) {
     invariant every done in dates[..at] { is_sound_day(clinic, room.name, done) }
@@ -211,6 +231,12 @@ fn Report.add_room(
     invariant histories.size == room.blocks.size
     invariant every index, block in room.blocks {
       histories[index] == history_of(clinic, policy, block, dates[..at])
+    }
+
+    invariant every name: Text {
+      reported_spillover(name, @surgeons)
+        == reported_spillover(name, old @surgeons)
+          + spillover_in(name, clinic, policy, room.name, dates[..at])
     }
 
     day = room.day(date, policy.turnover_allowance)
@@ -244,8 +270,18 @@ fn Report.add_room(
 
 fn add_spillover(edit surgeons: Map<Text, SurgeonUse>, day: RoomDay) {
   claim every cell: Cell { reported(cell, surgeons) == reported(cell, old surgeons) }
+  claim every name: Text {
+    reported_spillover(name, surgeons)
+      == reported_spillover(name, old surgeons) + spillover_among(name, day, day.cases)
+  }
 
-  for case in day.cases {
+  for at, case in day.cases {
+    invariant every surgeon: Text {
+      reported_spillover(surgeon, surgeons)
+        == reported_spillover(surgeon, old surgeons)
+          + spillover_among(surgeon, day, day.cases[..at])
+    }
+
     invariant every cell: Cell { reported(cell, surgeons) == reported(cell, old surgeons) }
 
     if case.surgeon is some(name) {
@@ -280,7 +316,15 @@ fn score_sessions(
         + room.blocks.sum(block => added_to(cell, room, block, date, day, excuses))
   }
 
+  claim every name: Text {
+    reported_spillover(name, surgeons) == reported_spillover(name, old surgeons)
+  }
+
   for at, block in room.blocks {
+    invariant every name: Text {
+      reported_spillover(name, surgeons) == reported_spillover(name, old surgeons)
+    }
+
     invariant every cell: Cell {
       reported(cell, surgeons)
         == reported(cell, old surgeons)

@@ -72,6 +72,30 @@ spec fn block_minutes(
   blocks.sum(block => dates.sum(date => session_minutes(cell, clinic, policy, block, date)))
 }
 
+spec fn reported_spillover(surgeon: Str, surgeons: Map<Text, SurgeonUse>) -> Int {
+  surgeons.get(surgeon)?.spillover else 0
+}
+
+spec fn spillover_among(surgeon: Str, day: RoomDay, cases: [Case]) -> Int {
+  cases.sum(case => if case.surgeon == surgeon { spillover_minutes(day, case) } else { 0 })
+}
+
+spec fn spillover_in(
+  surgeon: Str,
+  clinic: Clinic,
+  policy: Policy,
+  room: Str,
+  dates: [Date],
+) -> Int {
+  dates.sum(date => {
+    if clinic.day_of(room, date, policy.turnover_allowance) is some(day) {
+      spillover_among(surgeon, day, day.cases)
+    } else {
+      0
+    }
+  })
+}
+
 // Says whether the block has a session on this date, and some of it isn't excused.
 spec fn counts_for_advice(clinic: Clinic, policy: Policy, block: Block, date: Date) -> Bool {
   excuses = clinic.excuses_on(block.room, date, policy.notice_days)
