@@ -2,7 +2,7 @@
 part clinic_spec
 
 import time { Date }
-import ./block_use { Excuses, Notice }
+import ./block_use { Excuses, Notice, is_excused }
 import ./day { Case, Clash, RoomDay, Session, is_possible_day }
 import ./recurrence { Recurrence }
 import ./span { Minute, Span }

@@ -98,7 +98,27 @@ spec fn Release.notice(self) -> Notice {
   Notice { surgeon: @surgeon, span: @span, days_ahead: @date.day_number() - @notified.day_number() }
 }
 
+pub spec fn Clinic.is_calibrating(self, room: Str, date: Date, minute: Int) -> Bool {
+  any work in @calibrations {
+    work.room == room and work.date == date and work.span.has(minute)
+  }
+}
+
 pub spec fn Clinic.excuses_on(self, room: Str, date: Date, days_required: Int) -> Excuses {
+  // A minute is excused by just that room's calibration, and its surgeon's timely releases.
+  claim every surgeon: Text {
+    every minute: Int {
+      is_excused(result, surgeon, minute)
+        == (@is_calibrating(room, date, minute) or any release in @releases {
+          release.surgeon == surgeon
+            and release.room == room
+            and release.date == date
+            and release.span.has(minute)
+            and time.epoch_day(release.notified) + days_required <= time.epoch_day(date)
+        })
+    }
+  }
+
   Excuses {
     calibrations: calibrations_on(@calibrations, room, date),
     notices: releases_on(@releases, room, date).map(release => release.notice()),

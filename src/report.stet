@@ -1,5 +1,5 @@
 // The library's entry point: `analyze` turns a clinic's records into a report.
-part report_spec, report_lemmas
+part report_spec, report_promises, report_lemmas
 
 import time { Date, YearMonth }
 import ./block_use { BlockUse, Excuses, Mark, is_excused, marked_minutes }

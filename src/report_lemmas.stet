@@ -17,3 +17,73 @@ proof fn sum_by_room(clinic: Clinic, rooms: [Room], amount: fn(Block) -> Int) {
 
   if rooms.size > 0 { sum_by_room(clinic, rooms[..rooms.size - 1], amount) }
 }
+
+spec fn is_no_loss(kind: Mark, after: Int, before: Int) -> Bool {
+  match kind {
+    :used | :turnover => after == before
+    :unused => after <= before
+    :calibration | :released => true
+  }
+}
+
+proof fn excuses_cost_no_minutes(
+  cell: Cell,
+  before: Clinic,
+  after: Clinic,
+  policy: Policy,
+  dates: [Date],
+) {
+  require has_more_excuses(after, before)
+
+  claim is_no_loss(
+    cell.kind,
+    block_minutes(cell, after, policy, after.blocks, dates),
+    block_minutes(cell, before, policy, before.blocks, dates),
+  )
+
+  prove every block: Block {
+    is_no_loss(
+      cell.kind,
+      dates.sum(date => session_minutes(cell, after, policy, block, date)),
+      dates.sum(date => session_minutes(cell, before, policy, block, date)),
+    )
+  } by {
+    prove every date: Date {
+      is_no_loss(
+        cell.kind,
+        session_minutes(cell, after, policy, block, date),
+        session_minutes(cell, before, policy, block, date),
+      )
+    } by {
+      excuses_cost_a_session_nothing(cell, before, after, policy, block, date)
+    }
+  }
+}
+
+proof fn excuses_cost_a_session_nothing(
+  cell: Cell,
+  before: Clinic,
+  after: Clinic,
+  policy: Policy,
+  block: Block,
+  date: Date,
+) {
+  require has_more_excuses(after, before)
+
+  claim is_no_loss(
+    cell.kind,
+    session_minutes(cell, after, policy, block, date),
+    session_minutes(cell, before, policy, block, date),
+  )
+
+  fewer = before.excuses_on(block.room, date, policy.notice_days)
+  more = after.excuses_on(block.room, date, policy.notice_days)
+  prove every minute in block.span.start..block.span.end {
+    if is_excused(fewer, block.surgeon, minute) { is_excused(more, block.surgeon, minute) }
+  }
+
+  prove after.hours_on(block.room, date) == before.hours_on(block.room, date)
+  prove after.sessions_on(block.room, date) == before.sessions_on(block.room, date)
+  prove after.day_of(block.room, date, policy.turnover_allowance)
+    == before.day_of(block.room, date, policy.turnover_allowance)
+}
