@@ -87,3 +87,35 @@ proof fn excuses_cost_a_session_nothing(
   prove after.day_of(block.room, date, policy.turnover_allowance)
     == before.day_of(block.room, date, policy.turnover_allowance)
 }
+
+// Says whether all that the advice takes away lies in these edges.
+spec fn BlockAdvice.is_within(self, edges: EmptyEdges) -> Bool {
+  match @advice {
+    :too_few_sessions | :keep => true
+    :shorten(kept, _) =>
+      kept.start <= @block.span.start + edges.start and @block.span.end - edges.end <= kept.end
+    :drop(_) => edges.start >= @block.span.length()
+  }
+}
+
+proof fn edges_are_unoccupied(clinic: Clinic, policy: Policy, block: Block, date: Date) {
+  spec edges = edges_on(clinic, policy, block, date)
+  claim every minute in block.span.start..block.span.end {
+    if is_occupied(clinic, block.room, date, minute) {
+      block.span.start + edges.start <= minute < block.span.end - edges.end
+    }
+  }
+
+  if clinic.day_of(block.room, date, policy.turnover_allowance) is some(day) {
+    calibrations = calibrations_on(clinic.calibrations, block.room, date)
+    prove every work in clinic.calibrations {
+      if work.room == block.room and work.date == date { calibrations.has(work.span) }
+    }
+
+    prove every visit in clinic.visits {
+      if visit.room == block.room and visit.date == date {
+        any case in day.cases { case.span == visit.span }
+      }
+    }
+  }
+}

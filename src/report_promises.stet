@@ -54,3 +54,62 @@ pub proof fn excuses_never_lower_a_score(
     block_use.no_worse_never_scores_lower(now.use_by(surgeon, month), was.use_by(surgeon, month))
   }
 }
+
+// Says whether the records have a patient or calibration in the room.
+spec fn is_occupied(clinic: Clinic, room: Str, date: Date, minute: Int) -> Bool {
+  clinic.is_calibrating(room, date, minute) or any visit in clinic.visits {
+    visit.room == room and visit.date == date and visit.span.has(minute)
+  }
+}
+
+spec fn BlockAdvice.takes_away(self, minute: Int) -> Bool {
+  @block.span.has(minute) and match @advice {
+    :too_few_sessions | :keep => false
+    :shorten(kept, _) => not kept.has(minute)
+    :drop(_) => true
+  }
+}
+
+spec fn BlockAdvice.takes_only_spare_time(self, clinic: Clinic, date: Date) -> Bool {
+  every minute in 0..minutes_per_day {
+    if @takes_away(minute) { not is_occupied(clinic, @block.room, date, minute) }
+  }
+}
+
+// A block loses time only if the records show nothing in any of it, in the required number of its
+// latest sessions that count.
+pub proof fn only_spare_time_is_taken(
+  clinic: Clinic,
+  through: Date,
+  policy: Policy,
+  entry: BlockAdvice,
+) {
+  require entry.advice is :shorten(_, _) | :drop(_)
+
+  claim if analyze(clinic, through, policy) returns report and report.blocks.has(entry) {
+    report.period.dates()
+        .filter(date => counts_for_advice(clinic, policy, entry.block, date))
+        .last_items(policy.trims.lookback)
+        .count(date => entry.takes_only_spare_time(clinic, date))
+      >= policy.trims.required
+  }
+
+  if analyze(clinic, through, policy) returns report and report.blocks.has(entry) {
+    dates = report.period.dates()
+    latest = dates
+      .filter(date => counts_for_advice(clinic, policy, entry.block, date))
+      .last_items(policy.trims.lookback)
+    history = history_of(clinic, policy, entry.block, dates)
+    recent = history.last_items(policy.trims.lookback)
+    prove entry.advice == trims.advise(entry.block.span, history, policy.trims)
+    prove recent.count(edges => entry.is_within(edges)) >= policy.trims.required
+    prove recent == latest.map(date => edges_on(clinic, policy, entry.block, date))
+    prove every date: Date {
+      if entry.is_within(edges_on(clinic, policy, entry.block, date)) {
+        entry.takes_only_spare_time(clinic, date)
+      }
+    } by {
+      edges_are_unoccupied(clinic, policy, entry.block, date)
+    }
+  }
+}
