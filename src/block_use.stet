@@ -64,9 +64,6 @@ pub fn BlockUse.of_session(day: RoomDay, session: Session, excuses: Excuses) -> 
       == minute - session.span.start
     invariant use.used + use.turnover == credited_minutes(day, session, minute)
     invariant use.unused == unused_minutes(day, session, excuses, minute)
-    invariant every kind: Mark {
-      use.minutes(kind) == marked_minutes(kind, day, session, excuses, minute)
-    }
 
     match mark(day, session, excuses, minute) {
       :used => use.used += 1

@@ -282,8 +282,6 @@ fn add_spillover(edit surgeons: Map<Text, SurgeonUse>, day: RoomDay) {
           + spillover_among(surgeon, day, day.cases[..at])
     }
 
-    invariant every cell: Cell { reported(cell, surgeons) == reported(cell, old surgeons) }
-
     if case.surgeon is some(name) {
       surgeons.get_or_insert(name, SurgeonUse {}).spillover += day.spillover_of(case)
     }

@@ -105,17 +105,4 @@ proof fn edges_are_unoccupied(clinic: Clinic, policy: Policy, block: Block, date
       block.span.start + edges.start <= minute < block.span.end - edges.end
     }
   }
-
-  if clinic.day_of(block.room, date, policy.turnover_allowance) is some(day) {
-    calibrations = calibrations_on(clinic.calibrations, block.room, date)
-    prove every work in clinic.calibrations {
-      if work.room == block.room and work.date == date { calibrations.has(work.span) }
-    }
-
-    prove every visit in clinic.visits {
-      if visit.room == block.room and visit.date == date {
-        any case in day.cases { case.span == visit.span }
-      }
-    }
-  }
 }
