@@ -56,6 +56,7 @@ pub fn analyze(clinic: Clinic, through: Date, policy: Policy = Policy {}) -> Rep
         }
       })
 
+  // The period is the days of those months that the log reaches.
   claim if succeeds {
     every date: Date {
       result.period.dates().has(date) == is_reported(date, clinic, through, policy.months)
@@ -78,6 +79,7 @@ pub fn analyze(clinic: Clinic, through: Date, policy: Policy = Policy {}) -> Rep
     }
   }
 
+  // A surgeon's spillover is that of their own cases in the period, in every room.
   claim if succeeds {
     every name: Text {
       reported_spillover(name, result.surgeons) == clinic.rooms()
@@ -93,63 +95,17 @@ pub fn analyze(clinic: Clinic, through: Date, policy: Policy = Policy {}) -> Rep
   }
 
   period = logged_period(clinic, through, policy.months) else fail NoCases {}
-  spec dates = period.dates()
-  prove every date: Date {
-    dates.has(date) == is_reported(date, clinic, through, policy.months)
-  } by {
-    time.epoch_day_is_monotonic(date, period.first)
-    time.epoch_day_is_monotonic(period.last, date)
-  }
-
-  prove dates.has(period.first)
+  prove period.dates().has(period.first)
 
   rooms = clinic.rooms()
   var report = Report { period }
   for at, room in rooms {
-    invariant report.period == period
-    invariant every done in rooms[..at] {
-      every date in dates { is_sound_day(clinic, done.name, date) }
-    }
-
-    invariant every name: Text {
-      report.rooms.has(name) == any done in rooms[..at] { done.name == name }
-    }
-
-    invariant every name, use in report.rooms { is_use_of_room(use, clinic, policy, name, dates) }
-    invariant every cell: Cell {
-      reported(cell, report.surgeons)
-        == rooms[..at].sum(done => block_minutes(cell, clinic, policy, done.blocks, dates))
-    }
-
-    invariant every name: Text {
-      reported_spillover(name, report.surgeons)
-        == rooms[..at].sum(done => spillover_in(name, clinic, policy, done.name, dates))
-    }
-
-    invariant every entry in report.blocks { is_from_history(entry, clinic, policy, period) }
-    invariant every block: Block {
-      is_advised(block, report.blocks)
-        == (is_current(block, through) and any done in rooms[..at] { done.blocks.has(block) })
-    }
+    invariant report.period == period and report.is_about(rooms[..at], clinic, through, policy)
 
     report.add_room(room, through, policy, proof_only(clinic))
   }
 
-  prove every block in clinic.blocks {
-    any room in rooms { room.name == block.room }
-  }
-
-  prove every cell: Cell {
-    rooms.sum(room => block_minutes(cell, clinic, policy, room.blocks, dates))
-      == block_minutes(cell, clinic, policy, clinic.blocks, dates)
-  } by {
-    sum_by_room(
-      clinic,
-      rooms,
-      block => dates.sum(date => session_minutes(cell, clinic, policy, block, date)),
-    )
-  }
-
+  proof rooms_have_every_block(clinic, rooms, policy, period.dates())
   report
 }
 
@@ -193,50 +149,18 @@ fn Report.add_room(
   }
 
   claim if succeeds {
-    every cell: Cell {
-      reported(cell, @surgeons)
-        == reported(cell, old @surgeons) + block_minutes(cell, clinic, policy, room.blocks, dates)
-    }
-  }
-
-  claim if succeeds {
-    (every entry in @blocks {
-      (old @blocks).has(entry) or is_from_history(entry, clinic, policy, @period)
-    })
-      and every block: Block {
-        is_advised(block, @blocks)
-          == (is_advised(block, old @blocks)
-            or room.blocks.has(block) and is_current(block, through))
-      }
-  }
-
-  claim if succeeds {
-    every name: Text {
-      reported_spillover(name, @surgeons)
-        == reported_spillover(name, old @surgeons)
-          + spillover_in(name, clinic, policy, room.name, dates)
-    }
+    has_added_days(@surgeons, old @surgeons, dates, room, clinic, policy)
+      and @has_added_advice(old @blocks, room.blocks, clinic, through, policy)
   }
 
   var room_use = RoomUse(), histories = List.filled(room.blocks.size, List<EmptyEdges>())
   for at, date in @period.first.through(@period.last) {
     invariant every done in dates[..at] { is_sound_day(clinic, room.name, done) }
     invariant is_use_of_room(room_use, clinic, policy, room.name, dates[..at])
-    invariant every cell: Cell {
-      reported(cell, @surgeons)
-        == reported(cell, old @surgeons)
-          + block_minutes(cell, clinic, policy, room.blocks, dates[..at])
-    }
-
+    invariant has_added_days(@surgeons, old @surgeons, dates[..at], room, clinic, policy)
     invariant histories.size == room.blocks.size
     invariant every index, block in room.blocks {
       histories[index] == history_of(clinic, policy, block, dates[..at])
-    }
-
-    invariant every name: Text {
-      reported_spillover(name, @surgeons)
-        == reported_spillover(name, old @surgeons)
-          + spillover_in(name, clinic, policy, room.name, dates[..at])
     }
 
     day = room.day(date, policy.turnover_allowance)
@@ -245,19 +169,12 @@ fn Report.add_room(
     add_spillover(edit @surgeons, day)
     score_sessions(edit @surgeons, room, date, day, excuses)
     extend_histories(edit histories, room, date, day, excuses)
+    proof one_more_day(clinic, policy, room, dates, at, day, excuses)
   }
 
   @rooms[room.name] = room_use
   for index, block in room.blocks {
-    invariant every entry in @blocks {
-      (old @blocks).has(entry) or is_from_history(entry, clinic, policy, @period)
-    }
-
-    invariant every other: Block {
-      is_advised(other, @blocks)
-        == (is_advised(other, old @blocks)
-          or room.blocks[..index].has(other) and is_current(other, through))
-    }
+    invariant @has_added_advice(old @blocks, room.blocks[..index], clinic, through, policy)
 
     if block.when.has_ended_by(through) { continue }
     @blocks.push(BlockAdvice {
@@ -269,36 +186,15 @@ fn Report.add_room(
 }
 
 fn add_spillover(edit surgeons: Map<Text, SurgeonUse>, day: RoomDay) {
-  claim every cell: Cell { reported(cell, surgeons) == reported(cell, old surgeons) }
-  claim every name: Text {
-    reported_spillover(name, surgeons)
-      == reported_spillover(name, old surgeons) + spillover_among(name, day, day.cases)
-  }
+  claim has_added_cases(surgeons, old surgeons, day.cases, day)
 
   for at, case in day.cases {
-    invariant every surgeon: Text {
-      reported_spillover(surgeon, surgeons)
-        == reported_spillover(surgeon, old surgeons)
-          + spillover_among(surgeon, day, day.cases[..at])
-    }
+    invariant has_added_cases(surgeons, old surgeons, day.cases[..at], day)
 
     if case.surgeon is some(name) {
       surgeons.get_or_insert(name, SurgeonUse {}).spillover += day.spillover_of(case)
     }
   }
-}
-
-spec fn added_to(
-  cell: Cell,
-  room: Room,
-  block: Block,
-  date: Date,
-  day: RoomDay,
-  excuses: Excuses,
-) -> Int {
-  if block.surgeon != cell.surgeon or not room.has_session(block, date) { return 0 }
-  if cell.month is some(only) and only != date.year_month() { return 0 }
-  marked_minutes(cell.kind, day, block.session(), excuses, block.span.end)
 }
 
 fn score_sessions(
@@ -308,26 +204,18 @@ fn score_sessions(
   day: RoomDay,
   excuses: Excuses,
 ) {
-  claim every cell: Cell {
-    reported(cell, surgeons)
-      == reported(cell, old surgeons)
-        + room.blocks.sum(block => added_to(cell, room, block, date, day, excuses))
-  }
-
-  claim every name: Text {
-    reported_spillover(name, surgeons) == reported_spillover(name, old surgeons)
-  }
+  claim has_added_sessions(surgeons, old surgeons, room.blocks, room, date, day, excuses)
 
   for at, block in room.blocks {
-    invariant every name: Text {
-      reported_spillover(name, surgeons) == reported_spillover(name, old surgeons)
-    }
-
-    invariant every cell: Cell {
-      reported(cell, surgeons)
-        == reported(cell, old surgeons)
-          + room.blocks[..at].sum(done => added_to(cell, room, done, date, day, excuses))
-    }
+    invariant has_added_sessions(
+      surgeons,
+      old surgeons,
+      room.blocks[..at],
+      room,
+      date,
+      day,
+      excuses,
+    )
 
     if not room.has_session(block, date) { continue }
     use = BlockUse.of_session(day, block.session(), excuses)

@@ -1,6 +1,162 @@
 // Steps in the proofs about reports. No caller needs these.
 part of report
 
+// Each of the next three says how the surgeons' figures have grown, and that none has otherwise.
+spec fn has_added_cases(
+  now: Map<Text, SurgeonUse>,
+  was: Map<Text, SurgeonUse>,
+  cases: [Case],
+  day: RoomDay,
+) -> Bool {
+  (every cell: Cell { reported(cell, now) == reported(cell, was) }) and every name: Text {
+    reported_spillover(name, now)
+      == reported_spillover(name, was) + spillover_among(name, day, cases)
+  }
+}
+
+spec fn has_added_sessions(
+  now: Map<Text, SurgeonUse>,
+  was: Map<Text, SurgeonUse>,
+  blocks: [Block],
+  room: Room,
+  date: Date,
+  day: RoomDay,
+  excuses: Excuses,
+) -> Bool {
+  (every name: Text {
+    reported_spillover(name, now) == reported_spillover(name, was)
+  })
+    and every cell: Cell {
+      reported(cell, now)
+        == reported(cell, was)
+          + blocks.sum(block => added_to(cell, room, block, date, day, excuses))
+    }
+}
+
+spec fn has_added_days(
+  now: Map<Text, SurgeonUse>,
+  was: Map<Text, SurgeonUse>,
+  dates: [Date],
+  room: Room,
+  clinic: Clinic,
+  policy: Policy,
+) -> Bool {
+  (every cell: Cell {
+    reported(cell, now)
+      == reported(cell, was) + block_minutes(cell, clinic, policy, room.blocks, dates)
+  })
+    and every name: Text {
+      reported_spillover(name, now)
+        == reported_spillover(name, was) + spillover_in(name, clinic, policy, room.name, dates)
+    }
+}
+
+spec fn added_to(
+  cell: Cell,
+  room: Room,
+  block: Block,
+  date: Date,
+  day: RoomDay,
+  excuses: Excuses,
+) -> Int {
+  if block.surgeon != cell.surgeon or not room.has_session(block, date) { return 0 }
+  if cell.month is some(only) and only != date.year_month() { return 0 }
+  marked_minutes(cell.kind, day, block.session(), excuses, block.span.end)
+}
+
+spec fn Report.has_added_advice(
+  self,
+  was: [BlockAdvice],
+  blocks: [Block],
+  clinic: Clinic,
+  through: Date,
+  policy: Policy,
+) -> Bool {
+  (every entry in @blocks {
+    was.has(entry) or is_from_history(entry, clinic, policy, @period)
+  })
+    and every block: Block {
+      is_advised(block, @blocks)
+        == (is_advised(block, was) or blocks.has(block) and is_current(block, through))
+    }
+}
+
+// Says whether the report is complete for these rooms, and has nothing from any other.
+spec fn Report.is_about(
+  self,
+  rooms: [Room],
+  clinic: Clinic,
+  through: Date,
+  policy: Policy,
+) -> Bool {
+  dates = @period.dates()
+  (every room in rooms {
+    every date in dates { is_sound_day(clinic, room.name, date) }
+  })
+    and (every name: Text {
+      @rooms.has(name) == any room in rooms { room.name == name }
+    })
+    and (every name, use in @rooms { is_use_of_room(use, clinic, policy, name, dates) })
+    and (every cell: Cell {
+      reported(cell, @surgeons)
+        == rooms.sum(room => block_minutes(cell, clinic, policy, room.blocks, dates))
+    })
+    and (every name: Text {
+      reported_spillover(name, @surgeons)
+        == rooms.sum(room => spillover_in(name, clinic, policy, room.name, dates))
+    })
+    and (every entry in @blocks { is_from_history(entry, clinic, policy, @period) })
+    and every block: Block {
+      is_advised(block, @blocks)
+        == (is_current(block, through) and any room in rooms { room.blocks.has(block) })
+    }
+}
+
+// The code goes day by day, and the claims go block by block.
+proof fn one_more_day(
+  clinic: Clinic,
+  policy: Policy,
+  room: Room,
+  dates: [Date],
+  at: Int,
+  day: RoomDay,
+  excuses: Excuses,
+) {
+  require room.is_share_of(clinic), 0 <= at < dates.size
+  require day == clinic.day_of(room.name, dates[at], policy.turnover_allowance)
+  require excuses == clinic.excuses_on(room.name, dates[at], policy.notice_days)
+
+  claim every cell: Cell {
+    block_minutes(cell, clinic, policy, room.blocks, dates[..at + 1])
+      == block_minutes(cell, clinic, policy, room.blocks, dates[..at])
+        + room.blocks.sum(block => added_to(cell, room, block, dates[at], day, excuses))
+  } by {
+    prove every block in room.blocks {
+      added_to(cell, room, block, dates[at], day, excuses)
+        == session_minutes(cell, clinic, policy, block, dates[at])
+    }
+  }
+}
+
+proof fn rooms_have_every_block(clinic: Clinic, rooms: [Room], policy: Policy, dates: [Date]) {
+  require rooms.all_distinct(room => room.name)
+  require every room in rooms { room.is_share_of(clinic) }
+  require every block in clinic.blocks {
+    any room in rooms { room.name == block.room }
+  }
+
+  claim every cell: Cell {
+    rooms.sum(room => block_minutes(cell, clinic, policy, room.blocks, dates))
+      == block_minutes(cell, clinic, policy, clinic.blocks, dates)
+  } by {
+    sum_by_room(
+      clinic,
+      rooms,
+      block => dates.sum(date => session_minutes(cell, clinic, policy, block, date)),
+    )
+  }
+}
+
 // Adding up room by room counts each of those rooms' blocks once.
 proof fn sum_by_room(clinic: Clinic, rooms: [Room], amount: fn(Block) -> Int) {
   require rooms.all_distinct(room => room.name)

@@ -8,7 +8,14 @@ spec fn is_reported(date: Date, clinic: Clinic, through: Date, months: Int) -> B
     and any visit in clinic.visits { date <= visit.date }
 }
 
-spec fn Period.dates(self) -> [Date] { @first.through(@last) }
+spec fn Period.dates(self) -> [Date] {
+  claim every date: Date { result.has(date) == (@first <= date <= @last) } by {
+    time.epoch_day_is_monotonic(date, @first)
+    time.epoch_day_is_monotonic(@last, date)
+  }
+
+  @first.through(@last)
+}
 
 spec fn is_sound_day(clinic: Clinic, room: Str, date: Date) -> Bool {
   clinic.has_no_clash(room, date) and clinic.releases_are_held(room, date)
