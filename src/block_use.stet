@@ -98,8 +98,9 @@ pub type Percent = Decimal(1)
 
 // Rounds down, so that 100% means that no minute was unused. It's none if no minute counts.
 pub fn BlockUse.score(self) -> Percent? {
-  claim (result is none) == (@counted() == 0)
-  claim if result is some(score) { score.units == @credited() * 1000 / @counted() }
+  spec answerable = @used + @turnover + @unused
+  claim (result is none) == (answerable == 0)
+  claim if result is some(score) { score.units == (@used + @turnover) * 1000 / answerable }
 
   if @counted() == 0 { return none }
   Percent.units(@credited() * 1000 / @counted())

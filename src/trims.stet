@@ -20,6 +20,11 @@ fn is_empty(day: RoomDay, calibrations: [Span], minute: Int) -> Bool {
     every case in day.cases { minute < case.span.start or case.span.end <= minute }
   }
 
+  claim result
+    == not ((any case in day.cases { case.span.has(minute) })
+      or day.activity(minute) is :turnover
+      or any span in calibrations { span.has(minute) })
+
   day.activity(minute) is :idle and not covers(calibrations, minute)
 }
 
