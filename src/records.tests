@@ -147,3 +147,14 @@ test "a row that's partly blank, short or long is refused, and isn't skipped" {
   expect problem(with_cases("room,date,entry,exit\n,,,\n{row}\n"))
     .starts_with("cases.csv, line 3: ")
 }
+
+test "a no-break space after the surgeon's heading doesn't lose the column" {
+  cases = "room,date,entry,exit,surgeon\u{a0}\nExcimer,2026-03-02,08:30,11:00,Bell\n"
+  expect read_clinic(with_cases(cases)).visits[0].surgeon == "Bell"
+}
+
+test "a zero-width space doesn't make a new surgeon" {
+  cases = "room,date,entry,exit,surgeon\nExcimer,2026-03-02,08:30,11:00,\u{200b}"
+  expect read_clinic(with_cases(cases + "Amin")).visits[0].surgeon == "Amin"
+  expect read_clinic(with_cases(cases)).visits[0].surgeon is none
+}
