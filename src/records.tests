@@ -1,3 +1,5 @@
+import csv
+import random { Rng }
 import ./helpers { during, monday_clinic, monday_files, on, release, visit }
 import ./random_clinic { random_question }
 import ./recurrence { Recurrence }
@@ -157,4 +159,40 @@ test "a zero-width space doesn't make a new surgeon" {
   cases = "room,date,entry,exit,surgeon\nExcimer,2026-03-02,08:30,11:00,\u{200b}"
   expect read_clinic(with_cases(cases + "Amin")).visits[0].surgeon == "Amin"
   expect read_clinic(with_cases(cases)).visits[0].surgeon is none
+}
+
+// Applies `change` to the rows of each file, of which the first is its header.
+fn rewritten(files: Files, change: fn(List<List<Text>>) -> List<List<Text>>) -> Files {
+  Files {
+    rooms: rewritten_sheet(files.rooms, change),
+    blocks: rewritten_sheet(files.blocks, change),
+    holidays: rewritten_sheet(files.holidays, change),
+    cases: rewritten_sheet(files.cases, change),
+    calibrations: rewritten_sheet(files.calibrations, change),
+    releases: rewritten_sheet(files.releases, change),
+  }
+}
+
+fn rewritten_sheet(text: Str, change: fn(List<List<Text>>) -> List<List<Text>>) -> Text {
+  change(csv.rows(text, ',')).map(row => row.join(",")).join("\n")
+}
+
+// Spaces, zero-width characters and direction marks, as come with text that's been pasted.
+const unseen: List<Char> = " \t\u{a0}\u{ad}\u{2003}\u{200b}\u{200d}\u{200e}\u{202c}\u{202f}\u{2060}\u{3000}\u{feff}".char_list()
+
+fn padding(edit rng: Rng) -> Text {
+  rng.sample(unseen, rng.below(3)).map(character => "{character}").join("")
+}
+
+test "what can't be seen around a heading or a cell, or in a blank row, changes no record" (
+  seed: u64,
+) {
+  clinic = random_question(seed).clinic
+  var rng = random.new(seed)
+  padded = rewritten(as_files(clinic), rows => {
+    blank_row = List<Text>.filled(rows[0].size, "")
+    (rows + [blank_row]).map(row => row.map(cell => padding(edit rng) + cell + padding(edit rng)))
+  })
+
+  expect read_clinic(padded) == clinic
 }
