@@ -40,5 +40,6 @@ None.
 - Of two equally long trims, the one that keeps the earlier hours wins. A block is dropped if the
   required number of sessions were wholly empty.
 - A block whose `until` is on or before `--through` gets no advice, and a new row starts a new history.
-- In the files, names that differ only in case or in spaces around them are the same, and the first
-  spelling is printed.
+- In the files, spaces of any kind around a heading or a cell are ignored, and so are zero-width
+  characters and direction marks there.
+- Names that differ only in case are the same, and the first spelling is printed.

@@ -24,7 +24,7 @@ pub fn read_rows<T: Owned>(
   var items = List<T>()
   {
     var row = Row { file, reader: csv.named_reader(text, ',') }
-    row.reader.rename_columns(name => name.trim().lower_ascii())
+    row.reader.rename_columns(name => trimmed(name).lower_ascii())
     for column in columns {
       if not row.reader.names.any(name => name == column) {
         fail BadLine { file, line: 1, problem: "there's no column called {column}" }
@@ -32,7 +32,7 @@ pub fn read_rows<T: Owned>(
     }
 
     while row.reader.next() {
-      if not row.reader.row.all(cell => cell.is_blank()) { items.push(read(row)) }
+      if not row.reader.row.all(cell => trimmed(cell).is_empty()) { items.push(read(row)) }
     }
   } catch csv.ParseError(e) {
     fail BadLine { file, line: e.line, problem: "{e.kind.message()}" }
@@ -41,10 +41,15 @@ pub fn read_rows<T: Owned>(
   items
 }
 
+// Pasted text may bring zero-width spaces and direction marks, which nobody can see to remove.
+fn trimmed(text: Str) -> Str {
+  unicode.trim_where(text, c => c.is_space() or unicode.category(c) is :format)
+}
+
 fn Row.bad(self, problem: Str) -> BadLine { BadLine { file: @file, line: @reader.line, problem } }
 
 // A column that the file doesn't have is blank.
-fn Row.cell(self, column: Str) -> Str { unicode.trim(@reader.get(column) else "") }
+fn Row.cell(self, column: Str) -> Str { trimmed(@reader.get(column) else "") }
 
 pub fn Row.is_blank(self, column: Str) -> Bool { @cell(column).is_empty() }
 
