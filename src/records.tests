@@ -196,3 +196,8 @@ test "what can't be seen around a heading or a cell, or in a blank row, changes 
 
   expect read_clinic(padded) == clinic
 }
+
+test "two columns that aren't read may have the same heading" {
+  holidays = "date,Note,note\n2026-03-09,Closed,Boiler\n"
+  expect read_clinic(Files { ..monday_files(), holidays }).holidays == [on("2026-03-09")]
+}
