@@ -201,3 +201,26 @@ test "two columns that aren't read may have the same heading" {
   holidays = "date,Note,note\n2026-03-09,Closed,Boiler\n"
   expect read_clinic(Files { ..monday_files(), holidays }).holidays == [on("2026-03-09")]
 }
+
+test "other columns change no record, wherever they are and whatever they hold" (seed: u64) {
+  clinic = random_question(seed).clinic
+  others: List<Text> = ["", " ", "note", "Note", "start time", "2028-01-03", "08:00", "Amin"]
+  var rng = random.new(seed)
+  widened = rewritten(as_files(clinic), rows => {
+    var wider = rows
+    for _ in 0..rng.below(5) {
+      at = rng.between(0, wider[0].size)
+      for edit row in wider { row.insert(at, others[rng.below(others.size)]) }
+    }
+
+    wider
+  })
+
+  expect read_clinic(widened) == clinic
+}
+
+test "a column that's read can't be there twice, even if it's optional" {
+  again = each("room", "Date", " entry", "exit", "surgeon")
+  expect problem(with_cases("room,date,entry,exit,surgeon,{again}\n"))
+    == "cases.csv, line 1: two columns have the same name"
+}
