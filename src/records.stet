@@ -40,12 +40,18 @@ pub fn read_clinic(files: Files) -> Clinic {
 
   holidays = read_rows("holidays.csv", files.holidays, ["date"], row => row.date("date"))
 
-  visits = read_rows("cases.csv", files.cases, ["room", "date", "entry", "exit"], row => Visit {
-    room: rooms.usual(row.name("room")),
-    date: row.date("date"),
-    span: row.span("entry", "exit"),
-    surgeon: if row.is_blank("surgeon") { none } else { surgeons.usual(row.name("surgeon")) },
-  })
+  visits = read_rows(
+    "cases.csv",
+    files.cases,
+    ["room", "date", "entry", "exit"],
+    row => Visit {
+      room: rooms.usual(row.name("room")),
+      date: row.date("date"),
+      span: row.span("entry", "exit"),
+      surgeon: if row.is_blank("surgeon") { none } else { surgeons.usual(row.name("surgeon")) },
+    },
+    optional: ["surgeon"],
+  )
 
   calibration_columns = ["room", "date", "start", "end"]
   calibrations = read_rows(

@@ -12,26 +12,29 @@ pub BadLine is Shown {
   fn text(self) -> Text { "{@file}, line {@line}: {@problem}" }
 }
 
-pub type Row { file: Str, reader: csv.Reader }
+// A column has no position if it's optional, and the file doesn't have it.
+pub type Row { file: Str, reader: csv.Reader, positions: Map<Text, Int?> = Map() }
 
-// Reads each row that isn't blank. The header needs these columns, in any order, and may have more.
+// Reads each row that isn't blank. The header needs `columns`, in any order. Any others are
+// ignored, unless they're among the `optional` ones.
 pub fn read_rows<T: Owned>(
   file: Str,
   text: Str,
   columns: [Str],
   read: fn(Row) -> T fails BadLine,
+  optional: [Str] = [],
 ) -> List<T> {
   var items = List<T>()
   {
-    var row = Row { file, reader: csv.named_reader(text, ',') }
-    row.reader.rename_columns(name => trimmed(name).lower_ascii())
-    for column in columns {
-      if not row.reader.names.any(name => name == column) {
-        fail BadLine { file, line: 1, problem: "there's no column called {column}" }
-      }
-    }
-
+    // csv.named_reader would refuse a repeated heading even among the ignored columns.
+    var row = Row { file, reader: csv.reader(text, ',') }
+    row.read_header(columns, optional)
+    width = row.reader.row.size
     while row.reader.next() {
+      if row.reader.row.size != width {
+        fail row.bad("a row has a different number of cells than the header")
+      }
+
       if not row.reader.row.all(cell => trimmed(cell).is_empty()) { items.push(read(row)) }
     }
   } catch csv.ParseError(e) {
@@ -41,6 +44,24 @@ pub fn read_rows<T: Owned>(
   items
 }
 
+fn Row.read_header(edit self, required: [Str], optional: [Str]) {
+  headings: List<Text> = if @reader.next() {
+    @reader.row.map(cell => trimmed(cell).lower_ascii())
+  } else {
+    []
+  }
+
+  for column in required + optional {
+    copies = headings.count(heading => heading == column)
+    if copies > 1 { fail @bad("two columns have the same name") }
+    if copies == 0 and required.has(column) {
+      fail BadLine { file: @file, line: 1, problem: "there's no column called {column}" }
+    }
+
+    @positions[column] = headings.find_where(heading => heading == column)
+  }
+}
+
 // Pasted text may bring zero-width spaces and direction marks, which nobody can see to remove.
 fn trimmed(text: Str) -> Str {
   unicode.trim_where(text, c => c.is_space() or unicode.category(c) is :format)
@@ -48,8 +69,9 @@ fn trimmed(text: Str) -> Str {
 
 fn Row.bad(self, problem: Str) -> BadLine { BadLine { file: @file, line: @reader.line, problem } }
 
-// A column that the file doesn't have is blank.
-fn Row.cell(self, column: Str) -> Str { trimmed(@reader.get(column) else "") }
+fn Row.cell(self, column: Str) -> Str {
+  if @positions[column] is some(at) { trimmed(@reader.row[at]) } else { "" }
+}
 
 pub fn Row.is_blank(self, column: Str) -> Bool { @cell(column).is_empty() }
 
