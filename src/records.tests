@@ -224,3 +224,8 @@ test "a column that's read can't be there twice, even if it's optional" {
   expect problem(with_cases("room,date,entry,exit,surgeon,{again}\n"))
     == "cases.csv, line 1: two columns have the same name"
 }
+
+test "a missing column is reported on the header's line" {
+  expect problem(with_cases("\n\nroom,date,in,exit\n"))
+    == "cases.csv, line 3: there's no column called entry"
+}
