@@ -229,3 +229,16 @@ test "a missing column is reported on the header's line" {
   expect problem(with_cases("\n\nroom,date,in,exit\n"))
     == "cases.csv, line 3: there's no column called entry"
 }
+
+test "every kind of refusal counts the empty lines above it" {
+  (cases, line) = each(
+    ("room,date,entry", 1),
+    ("room,date,entry,exit,exit", 1),
+    ("room,date,entry,exit\nExcimer", 2),
+    ("room,date,entry,exit\n\"Excimer", 2),
+    ("room,date,entry,exit\n\nExcimer,today,08:30,11:00", 3),
+  )
+  above = each(0..3)
+  expect problem(with_cases("\n".repeat(above) + cases))
+    .starts_with("cases.csv, line {line + above}: ")
+}
