@@ -54,9 +54,7 @@ fn Row.read_header(edit self, required: [Str], optional: [Str]) {
   for column in required + optional {
     copies = headings.count(heading => heading == column)
     if copies > 1 { fail @bad("two columns have the same name") }
-    if copies == 0 and required.has(column) {
-      fail BadLine { file: @file, line: 1, problem: "there's no column called {column}" }
-    }
+    if copies == 0 and required.has(column) { fail @bad("there's no column called {column}") }
 
     @positions[column] = headings.find_where(heading => heading == column)
   }
