@@ -60,7 +60,7 @@ fn main() -> u8 {
     return report_error(1, "{e}")
   }
 
-  io.with_stdout(print => print(layout.as_text(findings))) catch e {
+  io.write_stdout(layout.as_text(findings)) catch e {
     return report_error(3, "the output is incomplete: {e}")
   }
 
