@@ -1,8 +1,7 @@
-// The README's report and its use of the library, on the clinic in example/.
+// The README's report and its use of the library, on the clinic in example/. Importing the
+// library by its name shows only what another project would see.
+import laser_blocks { Files, Policy, analyze, as_text, read_clinic }
 import time { Date }
-import ./layout
-import ./records { Files, read_clinic }
-import ./report { Policy, analyze }
 
 fn overall_scores(files: Files, through: Date) -> List<Text> {
   findings = analyze(read_clinic(files), through, Policy { notice_days: 3 })
@@ -31,7 +30,7 @@ const year_end = Date { year: 2026, month: 12, day: 31 }
 const readme: Str = embed "../README.md"
 
 test "the README shows the example's whole report" {
-  printed = layout.as_text(analyze(read_clinic(example_files()), year_end))
+  printed = as_text(analyze(read_clinic(example_files()), year_end))
   expect readme.contains("```\n{printed}```")
 }
 
