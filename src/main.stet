@@ -3,13 +3,11 @@
 // Reads a clinic's CSV files from the folder, and prints the report on them.
 import cli
 import io
+import laser_blocks {
+  Count, Days, Files, Minute, Policy, Step, TrimRule, analyze, as_text, read_clinic,
+}
 import system
 import time
-import ./layout
-import ./records
-import ./report { Days, Policy }
-import ./span { Minute }
-import ./trims { Count, Step, TrimRule }
 
 const usual = Policy {}
 
@@ -38,8 +36,8 @@ fn Options.policy(self) -> Policy {
 }
 
 // Every file has to be there. Taking a misnamed one for an empty one would lower scores unnoticed.
-fn read_files(folder: Path) -> records.Files {
-  records.Files {
+fn read_files(folder: Path) -> Files {
+  Files {
     rooms: io.read_text("{folder}/rooms.csv"),
     blocks: io.read_text("{folder}/blocks.csv"),
     holidays: io.read_text("{folder}/holidays.csv"),
@@ -56,11 +54,11 @@ fn report_error(exit_code: u8, message: Str) -> u8 {
 fn main() -> u8 {
   options = cli.read<Options>("block-use") catch e { return cli.report(e) }
   files = read_files(options.folder.path()) catch e { return report_error(2, "{e}") }
-  findings = report.analyze(records.read_clinic(files), options.through, options.policy()) catch e {
+  findings = analyze(read_clinic(files), options.through, options.policy()) catch e {
     return report_error(1, "{e}")
   }
 
-  io.write_stdout(layout.as_text(findings)) catch e {
+  io.write_stdout(as_text(findings)) catch e {
     return report_error(3, "the output is incomplete: {e}")
   }
 

@@ -150,6 +150,6 @@ test "a damaged file is refused or reported on, and never panics" (
     "{text[..at]}"
   }
 
-  findings = report.analyze(records.read_clinic(files), on("2026-03-31")) catch _ { return }
-  expect layout.as_text(findings).contains("Recommendations")
+  findings = analyze(read_clinic(files), on("2026-03-31")) catch _ { return }
+  expect as_text(findings).contains("Recommendations")
 }
