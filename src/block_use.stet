@@ -48,7 +48,7 @@ pub data BlockUse {
   unused: Size = 0,
 }
 
-pub fn BlockUse.of_session(day: RoomDay, session: Session, excuses: Excuses) -> BlockUse {
+internal fn BlockUse.of_session(day: RoomDay, session: Session, excuses: Excuses) -> BlockUse {
   require day.sessions.has(session)
 
   claim result.allocated() == session.span.length()
@@ -128,7 +128,7 @@ spec fn unused_minutes(day: RoomDay, session: Session, excuses: Excuses, end: In
   })
 }
 
-pub spec fn BlockUse.minutes(self, kind: Mark) -> Int {
+internal spec fn BlockUse.minutes(self, kind: Mark) -> Int {
   match kind {
     :used => @used
     :turnover => @turnover

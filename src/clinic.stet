@@ -59,7 +59,7 @@ pub type Room {
 }
 
 // Returns the rooms in the order of their first openings.
-pub fn Clinic.rooms(self) -> List<Room> {
+internal fn Clinic.rooms(self) -> List<Room> {
   claim succeeds == @has_every_room()
   claim if succeeds {
     result.all_distinct(room => room.name)

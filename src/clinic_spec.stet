@@ -104,7 +104,7 @@ pub spec fn Clinic.is_calibrating(self, room: Str, date: Date, minute: Int) -> B
   }
 }
 
-pub spec fn Clinic.excuses_on(self, room: Str, date: Date, days_required: Int) -> Excuses {
+internal spec fn Clinic.excuses_on(self, room: Str, date: Date, days_required: Int) -> Excuses {
   // A minute is excused by just that room's calibration, and its surgeon's timely releases.
   claim every surgeon: Text {
     every minute: Int {

@@ -91,7 +91,7 @@ pub fn RoomDay.new(
   sessions: [Session],
   cases: [Case],
   turnover_allowance: Minute,
-) -> RoomDay {
+) -> RoomDay fails Clash {
   claim succeeds == is_possible_day(old hours, sessions, cases)
   claim if succeeds {
     result.hours == old hours

@@ -23,7 +23,7 @@ pub fn RoomUse.new() -> RoomUse {
 // Names each of a RoomUse's figures, so that one claim can be about all of them.
 pub type Figure = open | activity(Activity) | calibration | after_hours
 
-pub spec fn RoomUse.minutes(self, figure: Figure) -> Int {
+internal spec fn RoomUse.minutes(self, figure: Figure) -> Int {
   match figure {
     :open => @open
     :activity(:in_block) => @in_block
