@@ -180,13 +180,35 @@ fn RoomDay.is_turnover(self, before: Case, after: Case, minute: Int) -> Bool {
     and @is_own_time(before, minute)
 }
 
+spec fn RoomDay.is_held_by(self, surgeon: Text?, minute: Int) -> Bool {
+  any held in @sessions {
+    held.span.start <= minute < held.span.end and surgeon == held.surgeon
+  }
+}
+
+// Says whether `next` is the room's first case after `finished`.
+spec fn RoomDay.comes_next(self, finished: Case, next: Case) -> Bool {
+  finished.span.end <= next.span.start and every other in @cases {
+    other.span.end <= finished.span.end or next.span.start <= other.span.start
+  }
+}
+
 pub fn RoomDay.activity(self, minute: Int) -> Activity {
   // A minute is in use exactly when a patient is in the room.
   claim (result is :in_block | :spillover) == any case in @cases { case.span.has(minute) }
   claim (result is :in_block)
-    == any case in @cases { case.span.has(minute) and @is_own_time(case, minute) }
-  claim (result is :turnover)
-    == any i in 1..@cases.size { @is_turnover(@cases[i - 1], @cases[i], minute) }
+    == any case in @cases { case.span.has(minute) and @is_held_by(case.surgeon, minute) }
+
+  // All the turnover that's due is credited, and no more.
+  claim (result is :turnover) == any finished in @cases {
+    finished.span.end <= minute < finished.span.end + @turnover_allowance
+      and @is_held_by(finished.surgeon, minute)
+      and any next in @cases {
+        @comes_next(finished, next)
+          and minute < next.span.start
+          and next.surgeon == finished.surgeon
+      }
+  }
 
   // Nobody is credited for an empty room, unless it's their block, they've just finished a case,
   // and they have another to come.
@@ -214,7 +236,8 @@ pub fn RoomDay.activity(self, minute: Int) -> Activity {
 }
 
 pub spec fn spillover_minutes(day: RoomDay, case: Case) -> Int {
-  range_list(case.span.start, case.span.end).count(minute => not day.is_own_time(case, minute))
+  range_list(case.span.start, case.span.end)
+    .count(minute => not day.is_held_by(case.surgeon, minute))
 }
 
 // Sessions never overlap, so adding up their overlaps with a case counts no minute twice.
@@ -232,10 +255,8 @@ proof fn overlaps_add_up(sessions: [Session], case: Case) {
 
   if sessions.last() is some(last) {
     overlaps_add_up(sessions[..sessions.size - 1], case)
-    prove every end in case.span.start..=case.span.end {
-      range_list(case.span.start, end).count(minute => last.span.has(minute))
-        == max(min(last.span.end, end) - max(last.span.start, case.span.start), 0)
-    }
+    prove last.span.overlap(case.span)
+      == range_list(case.span.start, case.span.end).count(minute => last.span.has(minute))
   }
 }
 

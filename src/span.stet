@@ -20,6 +20,13 @@ pub fn Span.has(self, minute: Int) -> Bool { @start <= minute < @end }
 
 // Returns how many minutes are in both spans.
 pub fn Span.overlap(self, other: Span) -> Minute {
+  claim result == range_list(other.start, other.end).count(minute => @has(minute))
+
+  prove every end in other.start..=other.end {
+    range_list(other.start, end).count(minute => @has(minute))
+      == max(min(@end, end) - max(@start, other.start), 0)
+  }
+
   max(min(@end, other.end) - max(@start, other.start), 0)
 }
 
