@@ -51,6 +51,16 @@ test "the whole report" with scenarios {
   })
 }
 
+test "surgeons are listed by name, whatever its case" with scenarios {
+  with_clinic(() => {
+    blocks = "Evans,Excimer,Mon,,12:00,13:00,,\nde Silva,Excimer,Mon,,13:00,14:00,,\n"
+    write_file("clinic/blocks.csv", monday_files().blocks + blocks)
+    names: List<Text> = ["Amin", "de Silva", "Evans"]
+    listed = output("").lines().flat_map(line => names.filter(name => line.starts_with(name)))
+    expect listed == names + names + names
+  })
+}
+
 test "each option reaches its rule" with scenarios {
   with_clinic(() => {
     expect output("--months 1").starts_with("Laser room block use, 2026-04-01 to 2026-04-06\n")

@@ -43,6 +43,23 @@ test "block patterns are read" {
     == Recurrence { weekday: :tuesday, weeks: :alternate(start), first: start }
 }
 
+// March 2026 begins on a Sunday.
+test "each weekday's and week's word means those dates, and is printed as that" {
+  (pattern, days, printed) = each(
+    ("Mon,1", "2", "Mon (1st)"),
+    ("Tue,5", "31", "Tue (5th)"),
+    ("Wed,2", "11", "Wed (2nd)"),
+    ("Thu,3", "19", "Thu (3rd)"),
+    ("Fri,last", "27", "Fri (last)"),
+    ("Sat,all", "7 14 21 28", "Sat"),
+    ("Sun,4", "22", "Sun (4th)"),
+  )
+  when = read_clinic(with_block("Amin,Excimer,{pattern},08:00,12:00,,")).blocks[0].when
+  dates = on("2026-03-01").through(on("2026-03-31")).filter(date => when.has(date))
+  expect dates.map(date => "{date.day}").join(" ") == days
+  expect "{when}" == printed
+}
+
 test "a spreadsheet's capitals, spaces, blank rows and extra columns make no difference" {
   saved = "\u{feff}Date, Room ,Eye,Surgeon,Entry,Exit\r\n,,,,,\r\n2026-03-02, excimer,left,AMIN ,8:30,11:00:00\r\n"
   expect read_clinic(with_cases(saved)) == read_clinic(monday_files())
