@@ -54,3 +54,15 @@ pub fn monday_files() -> Files {
     releases: "surgeon,room,date,start,end,notified\nAmin,Excimer,2026-03-16,,,2026-03-02\n",
   }
 }
+
+// A room that's open on Mondays from 08:00 to 12:00. The other files hold just their headers.
+pub fn yag_files() -> Files {
+  Files {
+    rooms: "room,weekday,weeks,start,end,from,until\nYAG,Mon,,08:00,12:00,,\n",
+    blocks: "surgeon,room,weekday,weeks,start,end,from,until\n",
+    holidays: "date\n",
+    cases: "room,date,entry,exit,surgeon\n",
+    calibrations: "room,date,start,end\n",
+    releases: "surgeon,room,date,start,end,notified\n",
+  }
+}
