@@ -35,12 +35,17 @@ pub fn falls_on(when: Recurrence, date: Date) -> Bool {
   }
 }
 
+pub fn is_in_months(date: Date, through: Date, months: Int) -> Bool {
+  date <= through and date.year_month().months_until(through.year_month()) < months
+}
+
 fn period_dates(clinic: Clinic, through: Date, months: Int) -> List<Date> {
-  logged = clinic.visits.map(visit => visit.date).sorted()
+  logged = clinic.visits
+    .map(visit => visit.date)
+    .filter(date => is_in_months(date, through, months))
+    .sorted()
   if logged.is_empty() { return [] }
-  logged[0].through(logged[logged.size - 1]).filter(date => {
-    date <= through and date.year_month().months_until(through.year_month()) < months
-  })
+  logged[0].through(logged[logged.size - 1])
 }
 
 fn open_minutes(clinic: Clinic, room: Str, date: Date) -> Set<Int> {

@@ -56,7 +56,7 @@ pub fn analyze(clinic: Clinic, through: Date, policy: Policy = Policy {}) -> Rep
         }
       })
 
-  // The period is the days of those months that the log reaches.
+  // The period runs from the first case in those months to the last.
   claim if succeeds {
     every date: Date {
       result.period.dates().has(date) == is_reported(date, clinic, through, policy.months)

@@ -1,11 +1,17 @@
 // What a report has to say, in terms of the clinic's records, for the claims on `analyze`.
 part of report
 
+spec fn is_asked_for(date: Date, through: Date, months: Int) -> Bool {
+  date <= through and 12 * (through.year - date.year) + through.month - date.month < months
+}
+
 spec fn is_reported(date: Date, clinic: Clinic, through: Date, months: Int) -> Bool {
-  date <= through
-    and 12 * (through.year - date.year) + through.month - date.month < months
-    and (any visit in clinic.visits { visit.date <= date })
-    and any visit in clinic.visits { date <= visit.date }
+  (any visit in clinic.visits {
+    is_asked_for(visit.date, through, months) and visit.date <= date
+  })
+    and any visit in clinic.visits {
+      is_asked_for(visit.date, through, months) and date <= visit.date
+    }
 }
 
 spec fn Period.dates(self) -> [Date] {

@@ -1,8 +1,10 @@
 // Generated tests on whole clinics, which random_clinic.tests makes.
 import random
-import ./model { expect_as_modeled }
+import time { Date }
+import ./helpers { visit }
+import ./model { expect_as_modeled, is_in_months }
 import ./random_clinic { Mistake, Question, make_mistake, random_question }
-import ./report { analyze }
+import ./report { Report, analyze }
 
 test "the report matches the model" (seed: u64) {
   Question { clinic, through, policy } = random_question(seed)
@@ -17,6 +19,36 @@ test "after a mistake, a clinic is refused exactly when the model refuses it" (
   var question = random_question(seed), rng = random.new(mistake_seed)
   make_mistake(edit rng, edit question.clinic, mistake)
   expect_as_modeled(question.clinic, question.through, question.policy)
+}
+
+type Outcome = report(Report) | refusal(Text)
+
+fn outcome(question: Question) -> Outcome {
+  report = analyze(question.clinic, question.through, question.policy) catch e {
+    return :refusal("{e}")
+  }
+
+  :report(report)
+}
+
+type FewCases = Int where 0 <= it <= 20
+
+// The log is cut down so that it often stops short of the months' ends, or misses them altogether.
+test "cases outside the months asked for change neither a report nor a refusal" (
+  seed: u64,
+  kept: FewCases,
+  stray_dates: List<Date>,
+) {
+  var whole = random_question(seed)
+  whole.clinic.visits.truncate(kept)
+  (through, months) = (whole.through, whole.policy.months)
+  for date in stray_dates.filter(date => not is_in_months(date, through, months)) {
+    whole.clinic.visits.insert(0, visit("Evans", "{date}", "08:00-08:10"))
+  }
+
+  var inside = copy whole
+  inside.clinic.visits.retain(case => is_in_months(case.date, through, months))
+  expect outcome(whole) == outcome(inside)
 }
 
 // The tests above would still pass if an edit to the generator made its clinics dull.
