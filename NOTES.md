@@ -5,17 +5,13 @@
    needs the room's next case to be mine. Amin holds 08:00-12:00, works 09:00-09:50 and 10:15-11:00, and
    scores 43.7%. Releasing 10:00-10:15 in time makes that 46.6%, but 42.2% if Bell then uses the slot. So
    rule 1 below holds only for the same cases. Turnover could instead look past cases in released time.
-2. **Should a period that runs into a long gap in the log be refused?** Today the gap is idle time, as the
-   README warns. But one mistyped year makes such a gap: if the log stops in October, a case dated 2062
-   turns November and December into empty sessions, and weekly blocks get "drop". Even months with no case
-   at all get a report. The period could instead run from the first case to the last within those months.
-3. **Should a case be refused if its surgeon holds no block?** Today that's a guest, with a row of their
+2. **Should a case be refused if its surgeon holds no block?** Today that's a guest, with a row of their
    own. So is a misspelling: "Dr. Cho" in the log leaves "Dr Cho" at 0%. Refusing needs a list of guests.
-4. **Should the report say how many cases named no surgeon?** Today it doesn't. A column headed "surgeon
+3. **Should the report say how many cases named no surgeon?** Today it doesn't. A column headed "surgeon
    name" is ignored like any other, and every case then goes to the block's holder with no sign of it.
-5. **Should a release that's notified after its date be refused?** Today it's just late, so swapping the
+4. **Should a release that's notified after its date be refused?** Today it's just late, so swapping the
    two dates can cost the surgeon the release unnoticed. Refusing would also stop absences logged afterward.
-6. **Should advice say when a block's row begins?** Today a surgeon's two alternate blocks with the same
+5. **Should advice say when a block's row begins?** Today a surgeon's two alternate blocks with the same
    room, weekday and hours print alike, in the order of blocks.csv, though one may be "drop" and one "keep".
 
 ## Rules that must always hold

@@ -63,7 +63,7 @@ test "surgeons are listed by name, whatever its case" with scenarios {
 
 test "each option reaches its rule" with scenarios {
   with_clinic(() => {
-    expect output("--months 1").starts_with("Laser room block use, 2026-04-01 to 2026-04-06\n")
+    expect output("--months 1").starts_with("Laser room block use, 2026-04-06 to 2026-04-06\n")
     expect output("--notice-days 14").contains("17.7%")
     expect output("--notice-days 15").contains("14.1%")
     expect output("--turnover 20").contains("18.8%")

@@ -21,6 +21,8 @@ pub data Policy {
 // Both dates are included.
 pub data Period { first: Date, last: Date }
 
+fn Period.has(self, date: Date) -> Bool { @first <= date <= @last }
+
 pub data SurgeonUse {
   months: Map<YearMonth, BlockUse> = Map(),  // only those in which the surgeon had a session
   total: BlockUse = BlockUse {},
@@ -109,8 +111,15 @@ pub fn analyze(clinic: Clinic, through: Date, policy: Policy = Policy {}) -> Rep
   report
 }
 
-// Days before the log's first case or after its last are left out. Otherwise a log that's new or
-// out of date would make every block look empty.
+fn months_asked_for(through: Date, months: Count) -> Period {
+  // They can't start before the calendar does.
+  first_month = through.year_month().plus_months(1 - months) else YearMonth { year: 0, month: 1 }
+  Period { first: first_month.first_day(), last: through }
+}
+
+// Days before the months' first case or after their last are left out. Otherwise a log that's new
+// or out of date would make every block look empty. A case outside the months is no sign that the
+// log covers them, since its date may be mistyped.
 fn logged_period(clinic: Clinic, through: Date, months: Count) -> Period? {
   claim every date: Date {
     (result is some(period) and period.first <= date <= period.last)
@@ -119,14 +128,9 @@ fn logged_period(clinic: Clinic, through: Date, months: Count) -> Period? {
 
   claim if result is some(period) { period.first <= period.last }
 
-  dates = clinic.visits.map(visit => visit.date)
-  log = Period { first: try dates.min(), last: try dates.max() }
-
-  // There's no first month if it would be before the calendar begins.
-  first_month = through.year_month().plus_months(1 - months)
-  first = if first_month is some(month) { max(month.first_day(), log.first) } else { log.first }
-  last = min(through, log.last)
-  if first <= last { Period { first, last } } else { none }
+  asked = months_asked_for(through, months)
+  dates = clinic.visits.map(visit => visit.date).filter(date => asked.has(date))
+  Period { first: try dates.min(), last: try dates.max() }
 }
 
 fn Report.add_room(

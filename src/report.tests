@@ -21,7 +21,7 @@ test "use is reported by month and in total, and a regularly empty end is trimme
   }
 
   report = analyze(clinic, on("2026-03-31"), Policy { months: 2 })
-  expect report.period == Period { first: on("2026-02-01"), last: on("2026-03-31") }
+  expect report.period == Period { first: on("2026-02-02"), last: on("2026-03-30") }
 
   amin = report.surgeon("Amin")
   expect amin.months.values()
