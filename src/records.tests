@@ -1,7 +1,9 @@
 import csv
+import laser_blocks
 import random { Rng }
 import ./helpers { during, monday_clinic, monday_files, on, release, visit }
-import ./random_clinic { random_question }
+import ./model { is_in_months }
+import ./random_clinic { Question, random_question }
 import ./recurrence { Recurrence }
 import ./span { Span }
 
@@ -153,6 +155,32 @@ test "a name has its first spelling in every file" {
   }
 
   expect read_clinic(respelled) == read_clinic(usual)
+}
+
+fn any_case(edit rng: Rng, name: Str) -> Text {
+  match rng.below(3) {
+    0 => name.lower_ascii()
+    1 => name.upper_ascii()
+    else => name
+  }
+}
+
+test "however the log spells names, its rows outside the months asked for change no report" (
+  seed: u64,
+) {
+  Question { clinic, through, policy } = random_question(seed)
+  var rng = random.new(seed), whole = clinic
+  whole.visits.insert(0, visit("Diaz", "2082-01-05", "08:00-08:10"))
+  for edit case in whole.visits {
+    case.surgeon = case.surgeon.map(name => any_case(edit rng, name))
+  }
+
+  var inside = copy whole
+  inside.visits.retain(case => is_in_months(case.date, through, policy.months))
+  actual = laser_blocks.analyze(read_clinic(as_files(whole)), through, policy)
+  expected = laser_blocks.analyze(read_clinic(as_files(inside)), through, policy)
+  expect actual == expected
+  expect laser_blocks.as_text(actual) == laser_blocks.as_text(expected)
 }
 
 test "a row that's partly blank, short or long is refused, and isn't skipped" {
