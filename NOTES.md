@@ -56,4 +56,5 @@
 - A block whose `until` is on or before `--through` gets no advice, and a new row starts a new history.
 - In the files, spaces of any kind around a heading or a cell are ignored, and so are zero-width
   characters and direction marks there.
-- Names that differ only in case are the same, and the first spelling is printed.
+- Names that differ only in case are the same, and the first spelling is printed. For a guest, that's
+  the first among the rows of cases.csv that are dated within the months asked for.

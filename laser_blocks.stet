@@ -5,6 +5,7 @@ import time { Date }
 import ./src/block_use
 import ./src/clinic as clinics
 import ./src/day
+import ./src/guests
 import ./src/layout
 import ./src/records
 import ./src/recurrence
@@ -18,9 +19,10 @@ import ./src/trims
 pub fn read_clinic(files: Files) -> Clinic fails BadLine { records.read_clinic(files) }
 
 // Reports on the `policy.months` that end with `through`, as far as the log of cases covers them.
-pub fn analyze(clinic: Clinic, through: Date, policy: Policy = Policy {}) -> Report
+pub fn analyze(take clinic: Clinic, through: Date, policy: Policy = Policy {}) -> Report
     fails BadRecord | NoCases {
-  report.analyze(clinic, through, policy)
+  asked = report.months_asked_for(through, policy.months)
+  report.analyze(guests.respelled(clinic, asked), through, policy)
 }
 
 // Lays a report out as the command prints it.

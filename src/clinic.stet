@@ -13,7 +13,13 @@ pub data Opening { room: Text, when: Recurrence, span: Span }
 pub data Block { surgeon: Text, room: Text, when: Recurrence, span: Span }
 
 // One patient's time in a room. Nothing here says who the patient was.
-pub data Visit { room: Text, date: Date, span: Span, surgeon: Text? = none }
+pub data Visit {
+  room: Text,
+  date: Date,
+  span: Span,
+  surgeon: Text? = none,
+  spelling: Text? = none,  // how this row wrote a guest's name, if not as `surgeon` has it
+}
 
 pub data Calibration { room: Text, date: Date, span: Span }
 

@@ -40,15 +40,24 @@ pub fn read_clinic(files: Files) -> Clinic {
 
   holidays = read_rows("holidays.csv", files.holidays, ["date"], row => row.date("date"))
 
+  holders = Set.of(blocks.map(block => block.surgeon))
   visits = read_rows(
     "cases.csv",
     files.cases,
     ["room", "date", "entry", "exit"],
-    row => Visit {
-      room: rooms.usual(row.name("room")),
-      date: row.date("date"),
-      span: row.span("entry", "exit"),
-      surgeon: if row.is_blank("surgeon") { none } else { surgeons.usual(row.name("surgeon")) },
+    row => {
+      var visit = Visit {
+        room: rooms.usual(row.name("room")),
+        date: row.date("date"),
+        span: row.span("entry", "exit"),
+      }
+
+      if row.is_blank("surgeon") { return visit }
+      written = row.name("surgeon")
+      name = surgeons.usual(written)
+      if written != name and not holders.has(name) { visit.spelling = written }
+      visit.surgeon = name
+      visit
     },
     optional: ["surgeon"],
   )

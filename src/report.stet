@@ -21,7 +21,7 @@ pub data Policy {
 // Both dates are included.
 pub data Period { first: Date, last: Date }
 
-fn Period.has(self, date: Date) -> Bool { @first <= date <= @last }
+pub fn Period.has(self, date: Date) -> Bool { @first <= date <= @last }
 
 pub data SurgeonUse {
   months: Map<YearMonth, BlockUse> = Map(),  // only those in which the surgeon had a session
@@ -111,7 +111,7 @@ pub fn analyze(clinic: Clinic, through: Date, policy: Policy = Policy {}) -> Rep
   report
 }
 
-fn months_asked_for(through: Date, months: Count) -> Period {
+pub fn months_asked_for(through: Date, months: Count) -> Period {
   // They can't start before the calendar does.
   first_month = through.year_month().plus_months(1 - months) else YearMonth { year: 0, month: 1 }
   Period { first: first_month.first_day(), last: through }
