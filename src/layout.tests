@@ -1,6 +1,8 @@
-import ./helpers { on, yag_files }
+import time { Date }
+import ./clinic { Block }
+import ./helpers { during, monday_clinic, on, yag_files }
 import ./records { read_clinic }
-import ./report { analyze }
+import ./report { Period, analyze }
 
 test "two alternate-week blocks with the same hours each show their from date, as given" {
   var files = yag_files()
@@ -81,4 +83,72 @@ test "no date is added for a blank from, an ended block, or another surgeon's or
     Cho      YAG      Mon (alternate) 13:00-16:00      too few sessions to judge (1)
     """
   expect as_text(analyze(read_clinic(files), on("2026-12-31"))) == expected + "\n"
+}
+
+// The ways in which one block can differ from another. Only some of them show in print.
+type Difference =
+  | surgeon
+  | room
+  | weekday
+  | hours
+  | monthly
+  | alternate(Date)
+  | until(Date)
+  | mark_in_surgeon
+  | mark_in_room
+
+fn varied_block(first: Date?, difference: Difference?) -> Block {
+  var block = monday_clinic().blocks[0]
+  block.when.first = first
+  match difference else return block {
+    :surgeon => block.surgeon = "Bell"
+    :room => block.room = "YAG"
+    :weekday => block.when.weekday = :friday
+    :hours => block.span = during("08:00-11:00")
+    :monthly => block.when.weeks = :of_month([:last])
+    :alternate(anchor) => block.when.weeks = :alternate(anchor)
+    :until(last) => block.when.last = last
+    :mark_in_surgeon => block.surgeon = "Am\u{200e}in"
+    :mark_in_room => block.room = "Ex\u{200f}cimer"
+  }
+
+  block
+}
+
+// Returns the surgeon, room and block that are printed for each of these, with single spaces.
+fn printed_labels(blocks: [Block]) -> List<Text> {
+  // Each row's count of sessions says which block it's for.
+  entries = List.filled_by(blocks.size, at => BlockAdvice {
+    block: blocks[at],
+    advice: :too_few_sessions,
+    sessions_looked_at: at,
+  })
+
+  day = on("2026-10-05")
+  printed = as_text(Report { period: Period { first: day, last: day }, blocks: entries })
+  List.filled_by(blocks.size, at => {
+    ending = "too few sessions to judge ({at})"
+    [label] = printed.lines().filter_map(line => line.strip_suffix(ending))
+      else panic("a block has one row")
+    label.words().list().join(" ")
+  })
+}
+
+test "blocks with different from dates never print alike, and only rows that would get a date" (
+  drawn: List<(Date?, Difference?)>,
+) {
+  blocks = drawn.map(((first, difference)) => varied_block(first, difference))
+  together = printed_labels(blocks)
+  alone = blocks.map(block => printed_labels([block])[0])
+  for at, block in blocks {
+    for earlier in 0..at {
+      if blocks[earlier].when.first != block.when.first { expect together[earlier] != together[at] }
+    }
+
+    if block.when.first is some(first) and alone.count(label => label == alone[at]) > 1 {
+      expect together[at] == "{alone[at]} from {first}"
+    } else {
+      expect together[at] == alone[at]
+    }
+  }
 }
