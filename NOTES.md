@@ -11,8 +11,6 @@
    name" is ignored like any other, and every case then goes to the block's holder with no sign of it.
 4. **Should a release that's notified after its date be refused?** Today it's just late, so swapping the
    two dates can cost the surgeon the release unnoticed. Refusing would also stop absences logged afterward.
-5. **Should advice say when a block's row begins?** Today a surgeon's two alternate blocks with the same
-   room, weekday and hours print alike, in the order of blocks.csv, though one may be "drop" and one "keep".
 
 ## Rules that must always hold
 1. Giving time back with enough notice never lowers my score.
@@ -24,6 +22,8 @@
 6. A record that can't be right is refused. It's never guessed at or silently dropped.
 7. Nothing that happens in a session wholly covered by my timely releases or calibration makes it
    evidence about my block.
+8. Adding or removing a valid case dated outside the months asked for never changes the report.
+9. Two rows of advice for blocks with different `from` dates never print the same surgeon, room and block.
 
 ## Other rules that a user would notice
 - An unnamed case goes to the block it overlaps most, even in released time.

@@ -1,6 +1,7 @@
 // Lays a report out as plain text.
 import unicode { Align }
 import ./block_use { BlockUse }
+import ./clinic { Block }
 import ./report { BlockAdvice, Report }
 
 pub fn as_text(report: Report) -> Text {
@@ -71,14 +72,26 @@ fn room_minutes(report: Report) -> Text {
 }
 
 fn recommendations(report: Report) -> Text {
+  var copies = Map<Text, Int>()
+  for entry in report.blocks { copies.increment(as_printed(label(entry.block))) }
+
   var rows: List<List<Text>> = [["Surgeon", "Room", "Block", "Advice"]]
   for entry in report.blocks.sorted_by(entry => unicode.name_key(entry.block.surgeon)) {
-    block = entry.block
-    rows.push([block.surgeon, block.room, "{block.when} {block.span}", advice(entry)])
+    var cells = label(entry.block)
+    if copies[as_printed(cells)] > 1 and entry.block.when.first is some(first) {
+      cells[2] += " from {first}"
+    }
+
+    rows.push(cells + [advice(entry)])
   }
 
   "Recommendations\n{unicode.format_table(rows, [])}"
 }
+
+fn label(block: Block) -> List<Text> { [block.surgeon, block.room, "{block.when} {block.span}"] }
+
+// Different names can print alike, since a table leaves out or replaces some characters.
+fn as_printed(cells: [Text]) -> Text { unicode.format_table(cells.map(cell => [cell]), []) }
 
 fn advice(entry: BlockAdvice) -> Text {
   looked_at = entry.sessions_looked_at
