@@ -1,6 +1,8 @@
 // Which cases set the period, from the CSV files to the printed report. Amin holds Mondays from
 // 08:00 to 12:00.
-import laser_blocks { Files, NoCases, Policy, TrimRule, analyze, as_text, read_clinic }
+import laser_blocks {
+  BadLine, BadRecord, Files, NoCases, Policy, TrimRule, analyze, as_text, read_clinic,
+}
 import ./helpers { on, yag_files }
 
 fn with_cases(rows: [Text]) -> Files {
@@ -137,4 +139,17 @@ test "a case outside the months doesn't choose how a guest's name is printed" {
 
   stray = "YAG,{each(2025, 2062)}-10-26,08:00,09:00,DIAZ"
   expect printed(with_cases([stray] + rows), "2026-12-31") == expected
+}
+
+test "a case outside the months is still refused for an unreadable cell or an unknown room" {
+  rows = full_mornings("2026-10", [5])
+  expect printed(with_cases(rows + ["YAG,2062-10-26,noon,13:00,"]), "2026-12-31") fails BadLine {
+    line: 3,
+    ..,
+  }
+
+  expect printed(
+    with_cases(rows + ["Femto,2062-10-26,12:00,13:00,"]),
+    "2026-12-31",
+  ) fails BadRecord(:unknown_room("Femto"))
 }

@@ -3,7 +3,7 @@ part report_spec, report_promises, report_lemmas
 
 import time { Date, YearMonth }
 import ./block_use { BlockUse, Excuses, Mark, is_excused, marked_minutes }
-import ./clinic { Block, Clinic, Room, calibrations_on }
+import ./clinic { Block, Clinic, Room, Visit, calibrations_on, cases_on }
 import ./day { Case, RoomDay, spillover_minutes }
 import ./room_use { Figure, RoomUse, figure_minutes }
 import ./span { Minute, minutes_per_day }

@@ -262,3 +262,64 @@ proof fn edges_are_unoccupied(clinic: Clinic, policy: Policy, block: Block, date
     }
   }
 }
+
+proof fn other_months_change_no_session(
+  before: Clinic,
+  after: Clinic,
+  through: Date,
+  policy: Policy,
+  dates: [Date],
+) {
+  require differs_only_in_other_months(after, before, through, policy.months)
+  require every date in dates { is_asked_for(date, through, policy.months) }
+
+  claim every cell: Cell {
+    block_minutes(cell, after, policy, after.blocks, dates)
+      == block_minutes(cell, before, policy, before.blocks, dates)
+  }
+
+  claim every block: Block {
+    history_of(after, policy, block, dates) == history_of(before, policy, block, dates)
+  }
+
+  prove every block: Block {
+    every date in dates {
+      counts_for_advice(after, policy, block, date)
+          == counts_for_advice(before, policy, block, date)
+        and edges_on(after, policy, block, date) == edges_on(before, policy, block, date)
+        and every cell: Cell {
+          session_minutes(cell, after, policy, block, date)
+            == session_minutes(cell, before, policy, block, date)
+        }
+    }
+  } by {
+    other_months_add_no_case(after.visits, through, policy.months, block.room, date)
+    other_months_add_no_case(before.visits, through, policy.months, block.room, date)
+    prove after.hours_on(block.room, date) == before.hours_on(block.room, date)
+    prove after.sessions_on(block.room, date) == before.sessions_on(block.room, date)
+    prove after.day_of(block.room, date, policy.turnover_allowance)
+      == before.day_of(block.room, date, policy.turnover_allowance)
+    prove after.excuses_on(block.room, date, policy.notice_days)
+      == before.excuses_on(block.room, date, policy.notice_days)
+  }
+
+  prove every cell: Cell {
+    every block: Block {
+      dates.sum(date => session_minutes(cell, after, policy, block, date))
+        == dates.sum(date => session_minutes(cell, before, policy, block, date))
+    }
+  }
+}
+
+proof fn other_months_add_no_case(
+  visits: [Visit],
+  through: Date,
+  months: Int,
+  room: Str,
+  date: Date,
+) {
+  require is_asked_for(date, through, months)
+
+  claim cases_on(visits, room, date)
+    == cases_on(visits.filter(visit => is_asked_for(visit.date, through, months)), room, date)
+}

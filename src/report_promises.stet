@@ -113,3 +113,46 @@ pub proof fn only_spare_time_is_taken(
     }
   }
 }
+
+spec fn differs_only_in_other_months(
+  after: Clinic,
+  before: Clinic,
+  through: Date,
+  months: Int,
+) -> Bool {
+  after == Clinic { ..before, visits: after.visits }
+    and after.visits.filter(visit => is_asked_for(visit.date, through, months))
+      == before.visits.filter(visit => is_asked_for(visit.date, through, months))
+}
+
+// Cases outside the months asked for change neither the period, nor the minutes that anyone's
+// score comes from, nor any block's advice.
+pub proof fn other_months_cost_nothing(
+  before: Clinic,
+  after: Clinic,
+  through: Date,
+  policy: Policy,
+) {
+  require differs_only_in_other_months(after, before, through, policy.months)
+
+  claim if analyze(before, through, policy) returns was
+      and analyze(after, through, policy) returns now {
+    now.period == was.period
+      and (every cell: Cell { reported(cell, now.surgeons) == reported(cell, was.surgeons) })
+      and every entry: BlockAdvice { now.blocks.has(entry) == was.blocks.has(entry) }
+  }
+
+  prove every date: Date {
+    is_reported(date, after, through, policy.months)
+      == is_reported(date, before, through, policy.months)
+  }
+
+  if analyze(before, through, policy) returns was and analyze(after, through, policy) returns now {
+    dates = was.period.dates()
+    prove dates.has(was.period.first) and dates.has(was.period.last)
+    prove now.period.dates().has(now.period.first) and now.period.dates().has(now.period.last)
+    prove now.period == was.period
+    prove every date in dates { is_asked_for(date, through, policy.months) }
+    other_months_change_no_session(before, after, through, policy, dates)
+  }
+}
