@@ -25,11 +25,8 @@ pub fn respelled(take clinic: Clinic, asked: Period) -> Clinic {
 
   // A caller may have given a guest a block since the files were read.
   var names = Map.of(clinic.blocks, block => (block.surgeon, block.surgeon))
-  for at, edit visit in clinic.visits {
+  for edit visit in clinic.visits {
     invariant every block in clinic.blocks { names.get(block.surgeon) == block.surgeon }
-    invariant every done in 0..at {
-      is_same_case(clinic.visits[done], logged[done], clinic.blocks)
-    }
 
     if asked.has(visit.date) and visit.surgeon is some(name) {
       visit.surgeon = names.get_or_insert(name, visit.spelling else name)

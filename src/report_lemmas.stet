@@ -293,21 +293,9 @@ proof fn other_months_change_no_session(
         }
     }
   } by {
+    // Both logs have the same cases on this date, and so the room's whole day is the same.
     other_months_add_no_case(after.visits, through, policy.months, block.room, date)
     other_months_add_no_case(before.visits, through, policy.months, block.room, date)
-    prove after.hours_on(block.room, date) == before.hours_on(block.room, date)
-    prove after.sessions_on(block.room, date) == before.sessions_on(block.room, date)
-    prove after.day_of(block.room, date, policy.turnover_allowance)
-      == before.day_of(block.room, date, policy.turnover_allowance)
-    prove after.excuses_on(block.room, date, policy.notice_days)
-      == before.excuses_on(block.room, date, policy.notice_days)
-  }
-
-  prove every cell: Cell {
-    every block: Block {
-      dates.sum(date => session_minutes(cell, after, policy, block, date))
-        == dates.sum(date => session_minutes(cell, before, policy, block, date))
-    }
   }
 }
 

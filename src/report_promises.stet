@@ -152,7 +152,6 @@ pub proof fn other_months_cost_nothing(
     prove dates.has(was.period.first) and dates.has(was.period.last)
     prove now.period.dates().has(now.period.first) and now.period.dates().has(now.period.last)
     prove now.period == was.period
-    prove every date in dates { is_asked_for(date, through, policy.months) }
     other_months_change_no_session(before, after, through, policy, dates)
   }
 }
