@@ -1,19 +1,10 @@
 # Notes
 
 ## Open questions about the spec
-1. **Should a colleague's case in time that I released cost me turnover?** Today it can, because turnover
-   needs the room's next case to be mine. Amin holds 08:00-12:00, works 09:00-09:50 and 10:15-11:00, and
-   scores 43.7%. Releasing 10:00-10:15 in time makes that 46.6%, but 42.2% if Bell then uses the slot. So
-   rule 1 below holds only for the same cases. Turnover could instead look past cases in released time.
-2. **Should a case be refused if its surgeon holds no block?** Today that's a guest, with a row of their
-   own. So is a misspelling: "Dr. Cho" in the log leaves "Dr Cho" at 0%. Refusing needs a list of guests.
-3. **Should the report say how many cases named no surgeon?** Today it doesn't. A column headed "surgeon
-   name" is ignored like any other, and every case then goes to the block's holder with no sign of it.
-4. **Should a release that's notified after its date be refused?** Today it's just late, so swapping the
-   two dates can cost the surgeon the release unnoticed. Refusing would also stop absences logged afterward.
+None.
 
 ## Rules that must always hold
-1. Giving time back with enough notice never lowers my score.
+1. Giving time back with enough notice never lowers my score, with the same cases.
 2. Calibration never lowers my score.
 3. A room's in-block, spillover, turnover and idle minutes add up exactly to its open minutes.
 4. My block is shortened or dropped only if the required number of its latest sessions that count
@@ -27,6 +18,10 @@
 
 ## Other rules that a user would notice
 - An unnamed case goes to the block it overlaps most, even in released time.
+- The report doesn't say how many cases named no surgeon.
+- A surgeon with no block is a guest, with a row of their own. So is a misspelled name.
+- A colleague's case in time that a surgeon released can still cost that surgeon turnover.
+- A case in a passed-over session can earn turnover in its surgeon's earlier block that day.
 - Opening hours are an input, and calibration is part of idle time.
 - Spare time released with enough notice is left out of the score. It isn't credited as use.
 - A released, empty edge of a session that counts is evidence for a trim. Calibration never is, so a
@@ -41,7 +36,8 @@
 - The files have to be UTF-8, and none can be a link that leads out of the folder.
 - Times are whole minutes on the wall clock, and no span crosses midnight. 24:00 ends a day.
 - A holiday closes every room and cancels its sessions. A case on one is after hours.
-- Notice is counted in calendar days. A late release changes nothing.
+- Notice is counted in calendar days. A late release changes nothing, and one that's notified after its
+  date is just late.
 - A surgeon who works in time that they released is still credited for it.
 - Another surgeon's case in time that wasn't released counts as unused in the holder's score, but that
   time isn't empty for a trim.
@@ -54,6 +50,8 @@
 - Of two equally long trims, the one that keeps the earlier hours wins. A block is dropped if the
   required number of sessions were wholly empty.
 - A block whose `until` is on or before `--through` gets no advice, and a new row starts a new history.
+- A surgeon's advice is in order of room, as the opening hours first list the rooms, and then in the order
+  of the block rows.
 - In the files, spaces of any kind around a heading or a cell are ignored, and so are zero-width
   characters and direction marks there.
 - Names that differ only in case are the same, and the first spelling is printed. For a guest, that's

@@ -152,3 +152,20 @@ test "blocks with different from dates never print alike, and only rows that wou
     }
   }
 }
+
+test "a surgeon's advice is in the order that the rooms are first listed, and then of its rows" {
+  var files = yag_files()
+  files.rooms += "Excimer,Mon,,08:00,12:00,,\nYAG,Tue,,08:00,12:00,,\n"
+  files.blocks += """
+    Amin,Excimer,Mon,,08:00,12:00,,
+    Amin,YAG,Tue,,08:00,12:00,,
+    Amin,YAG,Mon,,08:00,12:00,,
+    """
+  files.cases += "YAG,2026-10-05,08:00,11:50,Amin\n"
+  expected = """
+    Amin     YAG      Tue 08:00-12:00  too few sessions to judge (0)
+    Amin     YAG      Mon 08:00-12:00  too few sessions to judge (1)
+    Amin     Excimer  Mon 08:00-12:00  too few sessions to judge (1)
+    """
+  expect as_text(analyze(read_clinic(files), on("2026-12-31"))).ends_with(expected + "\n")
+}

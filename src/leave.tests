@@ -132,3 +132,23 @@ test "a session counts if one minute of it wasn't released" {
     "Bell Excimer Mon 12:00-16:00 keep",
   ]
 }
+
+test "a release that's notified after its date is just late" {
+  var files = three_sessions("Bell")
+  files.releases += "Bell,Excimer,2026-10-19,,,2026-10-26\n"
+  expect printed_rows(files, lookback: 2) == printed_rows(three_sessions("Bell"), lookback: 2)
+}
+
+test "a case in a passed-over session can earn turnover in its surgeon's earlier block that day" {
+  var files = bell_files()
+  files.blocks += "Bell,Excimer,Mon,all,08:00,12:00,,\n"
+  files.cases += "Excimer,2026-10-19,08:00,11:00,Bell\nExcimer,2026-10-19,13:00,14:00,Bell\n"
+  files.releases += "Bell,Excimer,2026-10-19,12:00,16:00,2026-10-12\n"
+  expect printed_rows(files, lookback: 1) == [
+    "Bell 83.3% 83.3%",
+    "Bell 480 240 10 50 180 0 0",
+    "Excimer 540 240 0 10 290 0 0",
+    "Bell Excimer Mon 12:00-16:00 too few sessions to judge (0)",
+    "Bell Excimer Mon 08:00-12:00 shorten to 08:00-11:15 (empty in 1 of 1)",
+  ]
+}
