@@ -15,6 +15,11 @@ None.
    evidence about my block.
 8. Adding or removing a valid case dated outside the months asked for never changes the report.
 9. Two rows of advice for blocks with different `from` dates never print the same surgeon, room and block.
+10. On no coming date is a minute that the plan adds to a block outside opening hours, or in another
+    block's planned hours in that room.
+11. My block gains a step only if my list reached it in the required number of its latest sessions that
+    count, and it loses exactly what its advice takes.
+12. Everything above the plan, and every refusal of my records, is the same with or without `--plan`.
 
 ## Other rules that a user would notice
 - An unnamed case goes to the block it overlaps most, even in released time.
@@ -56,3 +61,10 @@ None.
   characters and direction marks there.
 - Names that differ only in case are the same, and the first spelling is printed. For a guest, that's
   the first among the rows of cases.csv that are dated within the months asked for.
+- A step that would cross midnight isn't needed, and isn't cut short to fit.
+- A session that counts but has no list still takes its place in the lookback.
+- Releases and calibration on coming dates change nothing in the plan.
+- "Stopped by" names a block's own surgeon if another of their blocks is in the way. Hours that only
+  touch a refused step, and share no minute with it, don't meet it.
+- Blocks that already clash on a coming date, with each other or with the opening hours, keep the hours
+  that their advice leaves. The plan doesn't point the clash out.
