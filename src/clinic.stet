@@ -160,6 +160,11 @@ pub fn Room.has_session(self, block: Block, date: Date) -> Bool {
   block.when.has(date) and not @holidays.has(date)
 }
 
+internal fn Room.hours(self, date: Date) -> List<Span> {
+  openings = @openings.filter(opening => opening.when.has(date) and not @holidays.has(date))
+  openings.map(opening => opening.span)
+}
+
 pub fn Room.day(self, date: Date, turnover_allowance: Minute) -> RoomDay {
   claim every clinic: Clinic {
     if @is_share_of(clinic) { succeeds == clinic.has_no_clash(@name, date) }
@@ -171,14 +176,8 @@ pub fn Room.day(self, date: Date, turnover_allowance: Minute) -> RoomDay {
     }
   }
 
-  openings = @openings.filter(opening => opening.when.has(date) and not @holidays.has(date))
   sessions = @blocks.filter(block => @has_session(block, date)).map(block => block.session())
-  RoomDay(
-    openings.map(opening => opening.span),
-    sessions,
-    @cases.get(date) else [],
-    turnover_allowance,
-  ) catch clash {
+  RoomDay(@hours(date), sessions, @cases.get(date) else [], turnover_allowance) catch clash {
     fail BadRecord.clash(@name, date, clash)
   }
 }
