@@ -7,12 +7,14 @@ import ./src/clinic as clinics
 import ./src/day
 import ./src/guests
 import ./src/layout
+import ./src/plan
 import ./src/records
 import ./src/recurrence
 import ./src/report
 import ./src/room_use
 import ./src/sheet
 import ./src/span
+import ./src/timetable
 import ./src/trims
 
 // Reads a clinic's records from the text of its CSV files.
@@ -27,6 +29,13 @@ pub fn analyze(take clinic: Clinic, through: Date, policy: Policy = Policy {}) -
 
 // Lays a report out as the command prints it.
 pub fn as_text(findings: Report) -> Text { layout.as_text(findings) }
+
+// Plans the 52 weeks after `through`. The plan holds the report that `analyze` gives.
+pub fn make_plan(take clinic: Clinic, through: Date, policy: Policy = Policy {}) -> Plan
+    fails BadRecord | NoCases {
+  asked = report.months_asked_for(through, policy.months)
+  plan.make_plan(guests.respelled(clinic, asked), through, policy)
+}
 
 // The records
 pub type Files = records.Files
@@ -59,6 +68,11 @@ pub type BlockUse = block_use.BlockUse
 pub type Percent = block_use.Percent
 pub type BlockAdvice = report.BlockAdvice
 pub type Advice = trims.Advice
+
+// The plan
+pub type Plan = plan.Plan
+pub type PlannedBlock = timetable.PlannedBlock
+pub type Obstacles = timetable.Obstacles
 
 // The refusals
 pub type BadLine = sheet.BadLine

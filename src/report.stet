@@ -16,6 +16,7 @@ pub data Policy {
   notice_days: Days = 7,
   turnover_allowance: Minute = 10,
   trims: TrimRule = TrimRule {},
+  gap: Minute = 30,  // the longest wait for a case to join a list, which only a plan uses
 }
 
 // Both dates are included.
