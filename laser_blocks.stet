@@ -37,6 +37,9 @@ pub fn make_plan(take clinic: Clinic, through: Date, policy: Policy = Policy {})
   plan.make_plan(guests.respelled(clinic, asked), through, policy)
 }
 
+// Lays out a plan's report and then the plan, as the command does with --plan.
+pub fn plan_as_text(next: Plan) -> Text { layout.plan_as_text(next) }
+
 // The records
 pub type Files = records.Files
 pub type Clinic = clinics.Clinic

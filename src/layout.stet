@@ -2,7 +2,10 @@
 import unicode { Align }
 import ./block_use { BlockUse }
 import ./clinic { Block }
+import ./plan { Plan, weeks_planned }
 import ./report { BlockAdvice, Report }
+import ./span { Span }
+import ./timetable { Obstacles }
 
 pub fn as_text(report: Report) -> Text {
   heading = "Laser room block use, {report.period.first} to {report.period.last}\n"
@@ -72,20 +75,28 @@ fn room_minutes(report: Report) -> Text {
 }
 
 fn recommendations(report: Report) -> Text {
-  var copies = Map<Text, Int>()
-  for entry in report.blocks { copies.increment(as_printed(label(entry.block))) }
+  entries = report.blocks.map(entry => BlockRow { block: entry.block, cells: [advice(entry)] })
+  block_table("Recommendations", ["Advice"], entries)
+}
 
-  var rows: List<List<Text>> = [["Surgeon", "Room", "Block", "Advice"]]
-  for entry in report.blocks.sorted_by(entry => unicode.name_key(entry.block.surgeon)) {
+// `cells` follow the three that say which block it is.
+data BlockRow { block: Block, cells: List<Text> }
+
+fn block_table(title: Str, headings: [Text], entries: [BlockRow]) -> Text {
+  var copies = Map<Text, Int>()
+  for entry in entries { copies.increment(as_printed(label(entry.block))) }
+
+  var rows: List<List<Text>> = [["Surgeon", "Room", "Block"] + headings]
+  for entry in entries.sorted_by(entry => unicode.name_key(entry.block.surgeon)) {
     var cells = label(entry.block)
     if copies[as_printed(cells)] > 1 and entry.block.when.first is some(first) {
       cells[2] += " from {first}"
     }
 
-    rows.push(cells + [advice(entry)])
+    rows.push(cells + entry.cells)
   }
 
-  "Recommendations\n{unicode.format_table(rows, [])}"
+  "{title}\n{unicode.format_table(rows, [])}"
 }
 
 fn label(block: Block) -> List<Text> { [block.surgeon, block.room, "{block.when} {block.span}"] }
@@ -101,6 +112,28 @@ fn advice(entry: BlockAdvice) -> Text {
     :shorten(kept, empty_in) => "shorten to {kept} (empty in {empty_in} of {looked_at})"
     :drop(empty_in) => "drop (wholly empty in {empty_in} of {looked_at})"
   }
+}
+
+// The report comes first.
+pub fn plan_as_text(plan: Plan) -> Text {
+  entries = plan.blocks.map(entry => BlockRow {
+    block: entry.block,
+    cells: [hours(entry.needs), hours(entry.planned), stopped_by(entry.stopped_by)],
+  })
+
+  title = "Plan for the next {weeks_planned} weeks"
+  planned = block_table(title, ["Needs", "Planned", "Stopped by"], entries)
+  (freed, added) = (plan.minutes_freed().with_commas(), plan.minutes_added().with_commas())
+  "{as_text(plan.report)}\n{planned}Minutes freed: {freed}. Minutes added: {added}.\n"
+}
+
+fn hours(span: Span?) -> Text {
+  if span is some(held) { "{held}" } else { "none" }
+}
+
+fn stopped_by(obstacles: Obstacles) -> Text {
+  closed: List<Text> = if obstacles.is_closed { ["closed"] } else { [] }
+  (closed + obstacles.surgeons).join(", ")
 }
 
 fn surgeon_names(report: Report) -> List<Text> {

@@ -4,7 +4,8 @@
 import cli
 import io
 import laser_blocks {
-  Count, Days, Files, Minute, Policy, Step, TrimRule, analyze, as_text, read_clinic,
+  Count, Days, Files, Minute, Policy, Step, TrimRule, analyze, as_text, make_plan, plan_as_text,
+  read_clinic,
 }
 import system
 import time
@@ -19,9 +20,11 @@ data Options {
   months: Count = usual.months,                 // calendar months to cover
   notice_days: Days = usual.notice_days,        // days of notice that a release needs
   turnover: Minute = usual.turnover_allowance,  // most minutes to credit between two cases
-  required: Count = usual.trims.required,       // sessions that must have left a trim empty
-  lookback: Count = usual.trims.lookback,       // latest sessions to look at for a trim
-  step: Step = usual.trims.step,                // trim by multiples of this many minutes
+  required: Count = usual.trims.required,       // sessions that must agree to trim or grow
+  lookback: Count = usual.trims.lookback,       // latest sessions to look at for that
+  step: Step = usual.trims.step,                // trim or grow in steps of this many minutes
+  plan: Bool = false,                           // also plan the next 52 weeks
+  gap: Minute = usual.gap,                      // longest wait within a list, for the plan
 } where required <= lookback, "--required is above --lookback"
 
 Options is cli.Cli { folder as "FOLDER", through as "--through DATE" }
@@ -32,6 +35,7 @@ fn Options.policy(self) -> Policy {
     notice_days: @notice_days,
     turnover_allowance: @turnover,
     trims: TrimRule { required: @required, lookback: @lookback, step: @step },
+    gap: @gap,
   }
 }
 
@@ -47,6 +51,15 @@ fn read_files(folder: Path) -> Files {
   }
 }
 
+fn text_to_print(files: Files, options: Options) -> Text {
+  clinic = read_clinic(files)
+  if options.plan {
+    plan_as_text(make_plan(clinic, options.through, options.policy()))
+  } else {
+    as_text(analyze(clinic, options.through, options.policy()))
+  }
+}
+
 fn report_error(exit_code: u8, message: Str) -> u8 {
   io.report(exit_code, "block-use: {system.unquoted_line(message)}")
 }
@@ -54,13 +67,8 @@ fn report_error(exit_code: u8, message: Str) -> u8 {
 fn main() -> u8 {
   options = cli.read<Options>("block-use") catch e { return cli.report(e) }
   files = read_files(options.folder.path()) catch e { return report_error(2, "{e}") }
-  findings = analyze(read_clinic(files), options.through, options.policy()) catch e {
-    return report_error(1, "{e}")
-  }
-
-  io.write_stdout(as_text(findings)) catch e {
-    return report_error(3, "the output is incomplete: {e}")
-  }
+  text = text_to_print(files, options) catch e { return report_error(1, "{e}") }
+  io.write_stdout(text) catch e { return report_error(3, "the output is incomplete: {e}") }
 
   0
 }

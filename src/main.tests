@@ -78,6 +78,7 @@ test "a wrong option or a missing file exits with 2" with scenarios {
   with_clinic(() => {
     for options in [
       "--months 0", "--step 0", "--notice-days -1", "--turnover 1441", "--required 9",
+      "--gap -1", "--gap 1441 --plan",
     ] {
       result = run_command("clinic --through 2026-04-06 {options}")
       expect result.exit_code == 2
@@ -104,7 +105,7 @@ test "a bad record exits with 1, and prints no report" with scenarios {
   )
   with_clinic(() => {
     write_file("clinic/cases.csv", "room,date,entry,exit\n{row}\n")
-    expect run_command("clinic --through 2026-04-06")
+    expect run_command("clinic --through 2026-04-06 {each("", "--plan")}")
       == CommandResult { exit_code: 1, stderr: "block-use: {message}\n" }
   })
 }
@@ -130,7 +131,7 @@ test "a bad block or release is refused with its room and date" with scenarios {
   )
   with_clinic(() => {
     write_file("clinic/{file}", contents)
-    expect run_command("clinic --through 2026-04-06")
+    expect run_command("clinic --through 2026-04-06 {each("", "--plan")}")
       == CommandResult { exit_code: 1, stderr: "block-use: {message}\n" }
   })
 }
