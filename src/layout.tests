@@ -169,3 +169,25 @@ test "a surgeon's advice is in the order that the rooms are first listed, and th
     """
   expect as_text(analyze(read_clinic(files), on("2026-12-31"))).ends_with(expected + "\n")
 }
+
+test "the plan's rows are ordered and told apart as the advice's are" {
+  var files = yag_files()
+  files.rooms += "Excimer,Mon,,08:00,12:00,,\n"
+  files.blocks += """
+    Bell,YAG,Mon,,11:00,12:00,,
+    Amin,Excimer,Mon,,08:00,10:00,,
+    Amin,YAG,Mon,,08:00,10:00,2027-03-01,
+    Amin,YAG,Mon,,08:00,10:00,,2027-01-31
+    """
+  files.cases += "YAG,2026-10-05,08:00,11:50,Amin\n"
+  expected = """
+    Surgeon  Room     Block                            Needs        Planned      Stopped by
+    Amin     YAG      Mon 08:00-10:00 from 2027-03-01  08:00-10:00  08:00-10:00
+    Amin     YAG      Mon 08:00-10:00                  08:00-10:00  08:00-10:00
+    Amin     Excimer  Mon 08:00-10:00                  08:00-10:00  08:00-10:00
+    Bell     YAG      Mon 11:00-12:00                  11:00-12:00  11:00-12:00
+    Minutes freed: 0. Minutes added: 0.
+    """
+  printed = plan_as_text(plan.make_plan(read_clinic(files), on("2026-12-31")))
+  expect printed.ends_with(expected + "\n")
+}

@@ -1,11 +1,13 @@
-// A slow model of the report on any clinic. It's written from the README's rules, and shares only
+// A slow model of the report and the plan. It's written from the README's rules, and shares only
 // types with the code that it checks.
 import time { Date, YearMonth }
 import ./block_use { BlockUse }
 import ./clinic { BadRecord, Block, Clinic, Visit }
+import ./plan { Plan }
 import ./recurrence { Recurrence }
 import ./report { BlockAdvice, NoCases, Period, Policy, SurgeonUse, analyze }
 import ./span { Span }
+import ./timetable { Obstacles, PlannedBlock }
 import ./trims { Advice, TrimRule }
 
 fn has(span: Span, minute: Int) -> Bool { span.start <= minute and minute < span.end }
@@ -96,6 +98,11 @@ fn kind_of(minute: Int, visits: [Visit], holder: Text?, allowance: Int) -> Kind 
 // The clinic's unnamed cases have been given their surgeons, and `dates` are the period's.
 data Model { clinic: Clinic, policy: Policy, dates: List<Date> }
 
+fn Model.new(clinic: Clinic, policy: Policy, dates: [Date]) -> Model {
+  visits = clinic.visits.map(visit => Visit { ..visit, surgeon: surgeon_of(clinic, visit) })
+  Model { clinic: Clinic { ..clinic, visits }, policy, dates }
+}
+
 // Describes some minutes of one room's day.
 fn Model.facts(self, room: Str, date: Date, minutes: [Int]) -> List<Fact> {
   blocks = blocks_on(@clinic, room, date)
@@ -117,11 +124,12 @@ fn Model.facts(self, room: Str, date: Date, minutes: [Int]) -> List<Fact> {
   })
 }
 
-data PastSession { month: YearMonth, minutes: List<Fact> }
+data PastSession { date: Date, month: YearMonth, minutes: List<Fact> }
 
 fn Model.sessions(self, block: Block) -> List<PastSession> {
   held = @dates.filter(date => falls_on(block.when, date) and not @clinic.holidays.has(date))
   held.map(date => PastSession {
+    date,
     month: YearMonth { year: date.year, month: date.month },
     minutes: @facts(block.room, date, minutes_of(block.span)),
   })
@@ -163,12 +171,16 @@ fn Model.surgeons(self) -> Map<Text, SurgeonUse> {
 }
 
 // A session counts if even one minute is covered by neither a timely release nor calibration.
-fn Model.advice(self, block: Block) -> BlockAdvice {
+fn Model.latest_sessions(self, block: Block) -> List<PastSession> {
   counting = @sessions(block).filter(session => {
     session.minutes.any(fact => not fact.is_released and not fact.is_calibrating)
   })
 
-  latest = counting.last_items(@policy.trims.lookback)
+  counting.last_items(@policy.trims.lookback)
+}
+
+fn Model.advice(self, block: Block) -> BlockAdvice {
+  latest = @latest_sessions(block)
   BlockAdvice {
     block,
     advice: model_advice(block.span, latest, @policy.trims),
@@ -231,6 +243,10 @@ fn has_bad_record(clinic: Clinic, dates: [Date]) -> Bool {
   })
 }
 
+fn current_blocks(clinic: Clinic, through: Date) -> List<Block> {
+  clinic.blocks.filter(block => not (block.when.last is some(last) and last <= through))
+}
+
 pub fn expect_as_modeled(clinic: Clinic, through: Date, policy: Policy) {
   dates = period_dates(clinic, through, policy.months)
   if dates.is_empty() {
@@ -243,14 +259,13 @@ pub fn expect_as_modeled(clinic: Clinic, through: Date, policy: Policy) {
     return
   }
 
-  visits = clinic.visits.map(visit => Visit { ..visit, surgeon: surgeon_of(clinic, visit) })
-  model = Model { clinic: Clinic { ..clinic, visits }, policy, dates }
+  model = Model(clinic, policy, dates)
   actual = analyze(clinic, through, policy)
   expect actual.period == Period { first: dates[0], last: dates[dates.size - 1] }
   expect actual.surgeons == model.surgeons()
 
   rooms = Set.of(clinic.openings.map(opening => opening.room)).keys()
-  current = clinic.blocks.filter(block => not (block.when.last is some(last) and last <= through))
+  current = current_blocks(clinic, through)
   by_room = rooms.flat_map(room => current.filter(block => block.room == room))
   expect actual.blocks == by_room.map(block => model.advice(block))
 
@@ -263,8 +278,160 @@ pub fn expect_as_modeled(clinic: Clinic, through: Date, policy: Policy) {
     expect room.turnover == open.count(fact => fact.kind is :turnover)
     expect room.idle == open.count(fact => fact.kind is :idle)
     expect room.calibration == open.count(fact => fact.kind is :idle and fact.is_calibrating)
-    in_room = visits.filter(visit => visit.room == name and dates.has(visit.date))
+    in_room = clinic.visits.filter(visit => visit.room == name and dates.has(visit.date))
     expect room.in_block + room.spillover + room.after_hours
       == in_room.sum(visit => visit.span.end - visit.span.start)
   }
+}
+
+fn Model.visits_on(self, room: Str, date: Date) -> List<Visit> {
+  @clinic.visits
+    .filter(visit => visit.room == room and visit.date == date)
+    .sorted_by(visit => visit.span.start)
+}
+
+// Returns the cases in the list of the block's session, in order.
+fn Model.list(self, block: Block, date: Date) -> List<Visit> {
+  visits = @visits_on(block.room, date)
+  var list = visits.filter(visit => {
+    visit.surgeon == block.surgeon and shared_minutes(visit.span, block.span) > 0
+  })
+
+  while list.last()?.span is some(last)
+      and visits.first_where(visit => visit.span.start >= last.end) is some(next)
+      and (next.surgeon else block.surgeon) == block.surgeon
+      and next.span.start <= last.end + @policy.gap {
+    list.push(next)
+  }
+
+  taken = blocks_on(@clinic, block.room, date)
+    .filter(other => other.span.start < block.span.start)
+    .flat_map(other => @list(other, date))
+  while list.first()?.span is some(first)
+      and visits.last_where(visit => visit.span.end <= first.start) is some(previous)
+      and (previous.surgeon else block.surgeon) == block.surgeon
+      and first.start <= previous.span.end + @policy.gap
+      and not taken.has(previous) {
+    list.insert(0, previous)
+  }
+
+  list
+}
+
+// Returns the minutes that the list reached.
+fn Model.reach(self, block: Block, date: Date) -> List<Int> {
+  list = @list(block, date)
+  if list.is_empty() { return [] }
+  own = blocks_on(@clinic, block.room, date).filter(other => other.surgeon == block.surgeon)
+  minutes = minutes_of(Span { start: list[0].span.start, end: list[list.size - 1].span.end })
+  minutes.filter(minute => not own.any(other => {
+    block.span.start < other.span.start <= minute or minute < other.span.end < block.span.end
+  }))
+}
+
+// Lists the whole steps beyond an edge, going outward.
+fn steps_from(hours: Span, is_end: Bool, step: Int) -> List<Span> {
+  to_midnight = if is_end { 1440 - hours.end } else { hours.start }
+  List.filled_by(to_midnight / step, at => {
+    start = if is_end { hours.end + at * step } else { hours.start - (at + 1) * step }
+    Span { start, end: start + step }
+  })
+}
+
+fn with_step(hours: Span?, step: Span) -> Span? {
+  hours.map(held => Span { start: min(held.start, step.start), end: max(held.end, step.end) })
+}
+
+fn Model.needed_steps(self, entry: PlannedBlock, is_end: Bool) -> List<Span> {
+  (block, rule) = (entry.block, @policy.trims)
+  kept = entry.kept else return []
+  if not has(kept, if is_end { block.span.end - 1 } else { block.span.start }) { return [] }
+  reaches = @latest_sessions(block).map(session => @reach(block, session.date))
+  steps_from(kept, is_end, rule.step).filter(step => {
+    reaches.count(minutes => minutes.any(minute => has(step, minute))) >= rule.required
+  })
+}
+
+fn Model.before_growth(self, block: Block, through: Date) -> PlannedBlock {
+  kept: Span? = match @advice(block).advice {
+    :drop(_) => none
+    :shorten(hours, _) => hours
+    else => block.span
+  }
+
+  coming_dates = List
+    .filled_by(364, at => Date.from_day_number(through.day_number() + at + 1))
+    .filter(date => falls_on(block.when, date) and not @clinic.holidays.has(date))
+  PlannedBlock { block, coming_dates, kept, needs: kept, planned: kept }
+}
+
+fn Model.obstacles(self, entry: PlannedBlock, steps: [Span], plan: [PlannedBlock]) -> Obstacles {
+  var found = Obstacles {}
+  for step in steps {
+    holders = plan.filter(other => {
+      other.block.room == entry.block.room
+        and other.planned is some(hours)
+        and shared_minutes(hours, step) > 0
+    })
+
+    for date in entry.coming_dates {
+      open = @clinic.openings.filter(opening => {
+        opening.room == entry.block.room and falls_on(opening.when, date)
+      })
+
+      if minutes_of(step).any(minute => not open.any(opening => has(opening.span, minute))) {
+        found.is_closed = true
+      }
+
+      for other in holders {
+        if falls_on(other.block.when, date) { found.surgeons.push_unique(other.block.surgeon) }
+      }
+    }
+  }
+
+  found.surgeons.sort_by(name => name.lower_ascii())
+  found
+}
+
+// Serves every room's blocks together, in the order of their rows.
+fn Model.plan(self, through: Date) -> List<PlannedBlock> {
+  var plan = current_blocks(@clinic, through).map(block => @before_growth(block, through))
+  var refused = List.filled(plan.size, List<Span>())
+  for is_end in [true, false] {
+    for at in 0..plan.size {
+      steps = @needed_steps(plan[at], is_end)
+      for step in steps { plan[at].needs = with_step(plan[at].needs, step) }
+      if plan[at].coming_dates.is_empty() { continue }
+      for step in steps {
+        if @obstacles(plan[at], [step], plan) != Obstacles {} {
+          refused[at].push(step)
+          break
+        }
+
+        plan[at].planned = with_step(plan[at].planned, step)
+      }
+    }
+  }
+
+  for at in 0..plan.size {
+    plan[at].stopped_by = @obstacles(plan[at], refused[at], plan)
+  }
+
+  plan
+}
+
+// Counts the minutes that `hours` has and `other` doesn't.
+fn minutes_beyond(hours: Span?, other: Span?) -> Int {
+  minutes_of(hours else return 0).count(minute => not (other is some(span) and has(span, minute)))
+}
+
+// The clinic has to be one that gets a report.
+pub fn expect_plan_as_modeled(actual: Plan, clinic: Clinic, through: Date, policy: Policy) {
+  plan = Model(clinic, policy, period_dates(clinic, through, policy.months)).plan(through)
+  expect actual.blocks
+    == actual.report.rooms.keys().flat_map(room => plan.filter(entry => entry.block.room == room))
+  expect actual.minutes_freed()
+    == plan.sum(entry => minutes_beyond(entry.block.span, entry.planned) * entry.coming_dates.size)
+  expect actual.minutes_added()
+    == plan.sum(entry => minutes_beyond(entry.planned, entry.block.span) * entry.coming_dates.size)
 }

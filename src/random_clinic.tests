@@ -40,6 +40,48 @@ pub fn random_question(seed: u64) -> Question {
   }
 }
 
+// In this clinic lists often overrun, and the coming year has changes, which may clash.
+pub fn question_to_plan(seed: u64) -> Question {
+  var question = random_question(seed), rng = random.new(~seed)
+  question.policy.gap = pick(edit rng, [0, 2, 5, 30, 1440])
+  edit clinic = question.clinic
+  for block in copy clinic.blocks {
+    for entry in [block.span.start - 14, block.span.end - 4] {
+      if rng.chance(0.6) { add_overruns(edit rng, edit clinic, block, entry) }
+    }
+
+    var when = random_recurrence(edit rng, block.when.weekday)
+    first = shifted(question.through, rng.between(1, 400))
+    when.first = first
+    when.last = if rng.chance(0.3) { shifted(first, rng.below(30)) } else { none }
+    (room, span) = (block.room, random_span(edit rng))
+    match rng.below(4) {
+      0 => clinic.blocks.push(Block { surgeon: pick(edit rng, surgeons), room, when, span })
+      1 => clinic.holidays.append(first.through(shifted(first, 20)))
+      else => {
+        until_then = Recurrence { weekday: when.weekday, last: when.last }
+        clinic.openings.push(Opening { room, when: until_then, span })
+      }
+    }
+  }
+
+  rng.shuffle(edit clinic.blocks)
+  question
+}
+
+// Gives each of the block's dates a run of cases that begins at `entry`.
+fn add_overruns(edit rng: Rng, edit clinic: Clinic, block: Block, entry: Int) {
+  for date in calendar.filter(date => falls_on(block.when, date)) {
+    var start = entry
+    for _ in 0..3 {
+      span = Span { start, end: start + rng.between(2, 9) }
+      surgeon: Text? = if rng.chance(0.6) { block.surgeon } else { anyone(edit rng) }
+      add_visit(edit clinic, Visit { room: block.room, date, span, surgeon })
+      start = span.end + rng.below(4)
+    }
+  }
+}
+
 fn pick<T: Copy>(edit rng: Rng, items: [T]) -> T {
   rng.choice(items) else panic("no list is empty")
 }
