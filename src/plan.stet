@@ -56,7 +56,8 @@ fn plan_room(room: Room, findings: Report, coming: [Date], policy: Policy) -> Li
   var blocks = findings.blocks
     .filter(entry => entry.block.room == room.name)
     .map(entry => before_growth(entry, room, past, coming, policy))
-  timetable.share_out(edit blocks, room, policy.trims.step)
+  open = Map.of(coming, date => (date, room.hours(date)))
+  timetable.share_out(edit blocks, open, policy.trims.step)
   blocks
 }
 

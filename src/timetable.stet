@@ -1,7 +1,7 @@
 // Shares out a room's free time among the blocks that need it.
 import time { Date }
 import unicode
-import ./clinic { Block, Room }
+import ./clinic { Block }
 import ./span { Span, covers }
 import ./trims { Step }
 
@@ -21,24 +21,27 @@ pub data PlannedBlock {
   stopped_by: Obstacles = Obstacles {},
 }
 
+// A room's hours on each of the dates that are being planned.
+pub type OpeningHours = Map<Date, List<Span>>
+
 type Edge = start | end
 
 // `blocks` are the room's, in the order of their rows, and so far have just the hours they kept.
-pub fn share_out(edit blocks: [PlannedBlock], room: Room, step: Step) {
-  for at in 0..blocks.size { serve(edit blocks, at, :end, room, step) }
-  for at in 0..blocks.size { serve(edit blocks, at, :start, room, step) }
+pub fn share_out(edit blocks: [PlannedBlock], open: OpeningHours, step: Step) {
+  for at in 0..blocks.size { serve(edit blocks, at, :end, open, step) }
+  for at in 0..blocks.size { serve(edit blocks, at, :start, open, step) }
   for at in 0..blocks.size {
-    blocks[at].stopped_by = blocks[at].obstacles(blocks, room, step)
+    blocks[at].stopped_by = blocks[at].obstacles(blocks, open, step)
   }
 }
 
-fn serve(edit blocks: [PlannedBlock], at: Int, edge: Edge, room: Room, step: Step) {
+fn serve(edit blocks: [PlannedBlock], at: Int, edge: Edge, open: OpeningHours, step: Step) {
   require 0 <= at < blocks.size
 
   if blocks[at].coming_dates.is_empty() { return }
   while blocks[at].planned is some(hours) and blocks[at].next_step(edge, step) is some(wanted) {
     entry = blocks[at]
-    if entry.is_ever_closed(wanted, room) or blocks.any(other => entry.meets(wanted, other)) {
+    if entry.is_ever_closed(wanted, open) or blocks.any(other => entry.meets(wanted, other)) {
       return
     }
 
@@ -63,9 +66,9 @@ fn PlannedBlock.next_step(self, edge: Edge, step: Step) -> Span? {
 }
 
 // Says whether any of `wanted` is outside opening hours on one of the block's coming dates.
-fn PlannedBlock.is_ever_closed(self, wanted: Span, room: Room) -> Bool {
+fn PlannedBlock.is_ever_closed(self, wanted: Span, open: OpeningHours) -> Bool {
   for date in @coming_dates {
-    hours = room.hours(date)
+    hours = open[date]
     for minute in wanted.start..wanted.end {
       if not covers(hours, minute) { return true }
     }
@@ -82,12 +85,17 @@ fn PlannedBlock.meets(self, wanted: Span, other: PlannedBlock) -> Bool {
 }
 
 // Once every edge has been served, a next step is one that was refused.
-fn PlannedBlock.obstacles(self, blocks: [PlannedBlock], room: Room, step: Step) -> Obstacles {
+fn PlannedBlock.obstacles(
+  self,
+  blocks: [PlannedBlock],
+  open: OpeningHours,
+  step: Step,
+) -> Obstacles {
   refused = Edge.all.filter_map(edge => @next_step(edge, step))
   in_the_way = blocks.filter(other => refused.any(wanted => @meets(wanted, other)))
   surgeons = Set.of(in_the_way.map(other => other.block.surgeon))
   Obstacles {
-    is_closed: refused.any(wanted => @is_ever_closed(wanted, room)),
+    is_closed: refused.any(wanted => @is_ever_closed(wanted, open)),
     surgeons: surgeons.keys().sorted_by(name => unicode.name_key(name)),
   }
 }

@@ -16,7 +16,8 @@ fn asking(surgeon: Str, kept: Str, needs: Str, dates: [Date] = mondays) -> Plann
 
 // Returns each block's planned hours and obstacles. The usual room is open from 08:00 to 17:00.
 fn served(take blocks: List<PlannedBlock>, clinic: Clinic = monday_clinic()) -> List<Text> {
-  share_out(edit blocks, clinic.rooms()[0], 15)
+  room = clinic.rooms()[0]
+  share_out(edit blocks, Map.of(mondays, date => (date, room.hours(date))), 15)
   blocks.map(entry => {
     var words: List<Text> = ["{entry.planned else panic("none is dropped")}"]
     if entry.stopped_by.is_closed { words.push("closed") }
