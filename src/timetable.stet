@@ -1,4 +1,6 @@
 // Shares out a room's free time among the blocks that need it.
+part timetable_spec
+
 import time { Date }
 import unicode
 import ./clinic { Block }
@@ -28,18 +30,57 @@ type Edge = start | end
 
 // `blocks` are the room's, in the order of their rows, and so far have just the hours they kept.
 pub fn share_out(edit blocks: [PlannedBlock], open: OpeningHours, step: Step) {
-  for at in 0..blocks.size { serve(edit blocks, at, :end, open, step) }
-  for at in 0..blocks.size { serve(edit blocks, at, :start, open, step) }
+  proved require every entry in blocks { entry.planned == entry.kept and entry.is_within_needs() }
+
+  claim has_only_grown(blocks, old blocks) and gains_are_free(blocks, open)
+  claim every entry in blocks {
+    entry.is_served(:start, blocks, open, step) and entry.is_served(:end, blocks, open, step)
+  }
+
+  serve_all(edit blocks, :end, open, step)
+  serve_all(edit blocks, :start, open, step)
+  spec served = blocks
   for at in 0..blocks.size {
+    invariant every index, entry in blocks {
+      entry == PlannedBlock { ..served[index], stopped_by: entry.stopped_by }
+    }
+
     blocks[at].stopped_by = blocks[at].obstacles(blocks, open, step)
+  }
+}
+
+fn serve_all(edit blocks: [PlannedBlock], edge: Edge, open: OpeningHours, step: Step) {
+  proved require gains_are_free(blocks, open)
+
+  claim has_only_grown(blocks, old blocks) and gains_are_free(blocks, open)
+  claim every at, entry in blocks {
+    entry.has_moved_only(edge, (old blocks)[at]) and entry.is_served(edge, blocks, open, step)
+  }
+
+  for at in 0..blocks.size {
+    invariant has_only_grown(blocks, old blocks) and gains_are_free(blocks, open)
+    invariant every index, entry in blocks { entry.has_moved_only(edge, (old blocks)[index]) }
+    invariant every done in 0..at { blocks[done].is_served(edge, blocks, open, step) }
+
+    serve(edit blocks, at, edge, open, step)
   }
 }
 
 fn serve(edit blocks: [PlannedBlock], at: Int, edge: Edge, open: OpeningHours, step: Step) {
   require 0 <= at < blocks.size
+  proved require gains_are_free(blocks, open)
+
+  claim has_only_grown(blocks, old blocks) and gains_are_free(blocks, open)
+  claim every other in 0..blocks.size { other == at or blocks[other] == (old blocks)[other] }
+  claim blocks[at].has_moved_only(edge, (old blocks)[at])
+    and blocks[at].is_served(edge, blocks, open, step)
 
   if blocks[at].coming_dates.is_empty() { return }
   while blocks[at].planned is some(hours) and blocks[at].next_step(edge, step) is some(wanted) {
+    invariant has_only_grown(blocks, old blocks) and gains_are_free(blocks, open)
+    invariant every other in 0..blocks.size { other == at or blocks[other] == (old blocks)[other] }
+    invariant blocks[at].has_moved_only(edge, (old blocks)[at])
+
     entry = blocks[at]
     if entry.is_ever_closed(wanted, open) or blocks.any(other => entry.meets(wanted, other)) {
       return
@@ -67,9 +108,20 @@ fn PlannedBlock.next_step(self, edge: Edge, step: Step) -> Span? {
 
 // Says whether any of `wanted` is outside opening hours on one of the block's coming dates.
 fn PlannedBlock.is_ever_closed(self, wanted: Span, open: OpeningHours) -> Bool {
-  for date in @coming_dates {
+  claim result == any date in @coming_dates {
+    any minute in wanted.start..wanted.end { not is_open(open, date, minute) }
+  }
+
+  for at, date in @coming_dates {
+    invariant every done in @coming_dates[..at] {
+      every minute in wanted.start..wanted.end { is_open(open, done, minute) }
+    }
+
     hours = open[date]
     for minute in wanted.start..wanted.end {
+      invariant every done in wanted.start..minute { is_open(open, date, done) }
+
+      prove covers(hours, minute) == is_open(open, date, minute)
       if not covers(hours, minute) { return true }
     }
   }
