@@ -161,6 +161,10 @@ pub fn Room.has_session(self, block: Block, date: Date) -> Bool {
 }
 
 internal fn Room.hours(self, date: Date) -> List<Span> {
+  claim every clinic: Clinic {
+    if @is_share_of(clinic) { result == clinic.hours_on(@name, date) }
+  }
+
   openings = @openings.filter(opening => opening.when.has(date) and not @holidays.has(date))
   openings.map(opening => opening.span)
 }

@@ -1,12 +1,14 @@
 // The next timetable: each block has what its advice leaves, and grows where its lists need it to.
+part plan_spec, plan_lemmas
+
 import time { Date }
 import ./block_use { Excuses }
 import ./clinic { Block, Clinic, Room }
-import ./day { Session }
+import ./day { RoomDay, Session }
 import ./lists
 import ./needs { kept_hours, needed_hours }
-import ./report { BlockAdvice, Period, Policy, Report, analyze }
-import ./span { Span }
+import ./report { BlockAdvice, Period, Policy, Report, analyze, counts_for_advice, is_sound_day }
+import ./span { Minute, Span }
 import ./timetable { PlannedBlock }
 
 pub const weeks_planned = 52
@@ -26,66 +28,167 @@ fn length(hours: Span?) -> Int { hours?.length() else 0 }
 
 // Plans the weeks after `through`, from the report on the months that end with it.
 pub fn make_plan(clinic: Clinic, through: Date, policy: Policy = Policy {}) -> Plan {
+  // Asking for a plan changes neither the report, nor whether there is one.
+  claim succeeds == (analyze(clinic, through, policy) returns _)
+  claim if succeeds {
+    analyze(clinic, through, policy) returns alone and identical(result.report, alone)
+  }
+
+  // Just the blocks that get advice are planned, each from its own records.
+  claim if succeeds {
+    (every advised in result.report.blocks { is_planned(advised.block, result.blocks) })
+      and every entry in result.blocks {
+        is_from_records(entry, result.report, clinic, through, policy)
+      }
+  }
+
+  claim if succeeds { adds_only_free_time(result.blocks, clinic) }
+  claim if succeeds { withholds_no_step(result.blocks, clinic, policy.trims.step) }
+
   findings = analyze(clinic, through, policy)
-  coming = dates_after(through)
   var blocks = List<PlannedBlock>()
-  for room in clinic.rooms() { blocks.append(plan_room(room, findings, coming, policy)) }
+  rooms = clinic.rooms()
+  for at, room in rooms {
+    invariant every entry in blocks {
+      any done in rooms[..at] { done.name == entry.block.room }
+    }
+
+    invariant every advised in findings.blocks {
+      if any done in rooms[..at] { done.name == advised.block.room } {
+        is_planned(advised.block, blocks)
+      }
+    }
+
+    invariant every entry in blocks { is_from_records(entry, findings, clinic, through, policy) }
+    invariant adds_only_free_time(blocks, clinic)
+    invariant withholds_no_step(blocks, clinic, policy.trims.step)
+
+    prove every entry in blocks { entry.block.room != room.name }
+    blocks.append(plan_room(room, findings, through, policy, proof_only(clinic)))
+  }
+
   Plan { report: findings, blocks }
 }
 
 // There are fewer if the calendar ends first.
 fn dates_after(through: Date) -> List<Date> {
-  var dates = List<Date>()
-  for days in 1..=7 * weeks_planned { dates.push(through.plus_days(days) else break) }
-  dates
+  claim every date: Date { result.has(date) == is_in_coming_year(date, through) }
+
+  first = through.plus_days(1) else return []
+  first.through(through.plus_days(7 * weeks_planned) else Date { year: 9999, month: 12, day: 31 })
 }
 
 // One room on one day of the period.
 data PastDay { date: Date, excuses: Excuses, reaches: Map<Session, Span> }
 
-fn past_days(room: Room, period: Period, policy: Policy) -> List<PastDay> {
-  period.first.through(period.last).map(date => PastDay {
-    date,
-    excuses: room.excuses(date, policy.notice_days),
-    reaches: lists.reaches(room.day(date, policy.turnover_allowance), policy.gap),
-  })
-}
-
-fn plan_room(room: Room, findings: Report, coming: [Date], policy: Policy) -> List<PlannedBlock> {
-  past = past_days(room, findings.period, policy)
-  var blocks = findings.blocks
-    .filter(entry => entry.block.room == room.name)
-    .map(entry => before_growth(entry, room, past, coming, policy))
-  open = Map.of(coming, date => (date, room.hours(date)))
-  timetable.share_out(edit blocks, open, policy.trims.step)
-  blocks
-}
-
-fn before_growth(
-  entry: BlockAdvice,
+fn past_days(
   room: Room,
-  past: [PastDay],
-  coming: [Date],
+  period: Period,
   policy: Policy,
-) -> PlannedBlock {
-  block = entry.block
-  kept = kept_hours(block.span, entry.advice)
-  history = reaches_of(block, room, past)
-  latest = history.last_items(policy.trims.lookback)
-  PlannedBlock {
-    block,
-    coming_dates: coming.filter(date => room.has_session(block, date)),
-    kept,
-    needs: kept.map(hours => needed_hours(block.span, hours, latest, policy.trims)),
-    planned: kept,
+  clinic: ProofOnly<Clinic>,
+) -> List<PastDay> {
+  proved require room.is_share_of(clinic)
+
+  claim succeeds == every date in period.dates() { is_sound_day(clinic, room.name, date) }
+  claim if succeeds {
+    are_past_days(result, clinic, policy, room.name, period.dates())
   }
+
+  var past = List<PastDay>()
+  for at, date in period.first.through(period.last) {
+    invariant every done in period.dates()[..at] { is_sound_day(clinic, room.name, done) }
+    invariant are_past_days(past, clinic, policy, room.name, period.dates()[..at])
+
+    reaches = lists.reaches(room.day(date, policy.turnover_allowance), policy.gap)
+    past.push(PastDay { date, excuses: room.excuses(date, policy.notice_days), reaches })
+  }
+
+  past
+}
+
+fn plan_room(
+  room: Room,
+  findings: Report,
+  through: Date,
+  policy: Policy,
+  clinic: ProofOnly<Clinic>,
+) -> List<PlannedBlock> {
+  proved require room.is_share_of(clinic)
+
+  claim succeeds == every date in findings.period.dates() { is_sound_day(clinic, room.name, date) }
+  claim if succeeds {
+    every advised in findings.blocks {
+      if advised.block.room == room.name { is_planned(advised.block, result) }
+    }
+  }
+
+  claim if succeeds {
+    every entry in result {
+      entry.block.room == room.name and is_from_records(entry, findings, clinic, through, policy)
+    }
+  }
+
+  claim if succeeds { adds_only_free_time(result, clinic) }
+  claim if succeeds { withholds_no_step(result, clinic, policy.trims.step) }
+
+  past = past_days(room, findings.period, policy, clinic)
+  coming = dates_after(through)
+  var blocks = List<PlannedBlock>()
+  for at, advised in findings.blocks {
+    invariant every done in findings.blocks[..at] {
+      if done.block.room == room.name { is_planned(done.block, blocks) }
+    }
+
+    invariant every entry in blocks {
+      entry.block.room == room.name
+        and entry.planned == entry.kept
+        and is_from_records(entry, findings, clinic, through, policy)
+    }
+
+    block = advised.block
+    if block.room != room.name { continue }
+    kept = kept_hours(block.span, advised.advice)
+    history = reaches_of(block, room, past)
+    proof history_is_from_records(block, room, past, clinic, policy, findings.period.dates())
+    prove history == reach_history(clinic, policy, block, findings.period.dates())
+    latest = history.last_items(policy.trims.lookback)
+    blocks.push(PlannedBlock {
+      block,
+      coming_dates: coming.filter(date => room.has_session(block, date)),
+      kept,
+      needs: kept.map(hours => needed_hours(block.span, hours, latest, policy.trims)),
+      planned: kept,
+    })
+  }
+
+  open = Map.of(coming, date => (date, room.hours(date)))
+  prove every date in coming {
+    open.get(date) is some(hours) and hours == clinic.hours_on(room.name, date)
+  }
+
+  prove every date in coming {
+    every minute: Int {
+      timetable.is_open(open, date, minute) == is_open(clinic, room.name, date, minute)
+    }
+  }
+
+  timetable.share_out(edit blocks, open, policy.trims.step)
+  prove every entry in blocks {
+    entry.block.room == room.name and every date in entry.coming_dates { coming.has(date) }
+  }
+
+  blocks
 }
 
 // Returns an item for each of the block's sessions that count, oldest first.
 fn reaches_of(block: Block, room: Room, past: [PastDay]) -> List<Span?> {
+  claim result == counted_reaches(block, room, past)
+
   session = block.session()
   var reaches = List<Span?>()
-  for day in past {
+  for at, day in past {
+    invariant reaches == counted_reaches(block, room, past[..at])
+
     if room.has_session(block, day.date) and not day.excuses.covers_all_of(session) {
       reaches.push(day.reaches.get(session))
     }

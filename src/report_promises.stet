@@ -62,7 +62,7 @@ spec fn is_occupied(clinic: Clinic, room: Str, date: Date, minute: Int) -> Bool 
   }
 }
 
-spec fn BlockAdvice.takes_away(self, minute: Int) -> Bool {
+internal spec fn BlockAdvice.takes_away(self, minute: Int) -> Bool {
   @block.span.has(minute) and match @advice {
     :too_few_sessions | :keep => false
     :shorten(kept, _) => not kept.has(minute)

@@ -14,7 +14,7 @@ spec fn is_reported(date: Date, clinic: Clinic, through: Date, months: Int) -> B
     }
 }
 
-spec fn Period.dates(self) -> [Date] {
+internal spec fn Period.dates(self) -> [Date] {
   claim every date: Date { result.has(date) == (@first <= date <= @last) } by {
     time.epoch_day_is_monotonic(date, @first)
     time.epoch_day_is_monotonic(@last, date)
@@ -23,7 +23,7 @@ spec fn Period.dates(self) -> [Date] {
   @first.through(@last)
 }
 
-spec fn is_sound_day(clinic: Clinic, room: Str, date: Date) -> Bool {
+internal spec fn is_sound_day(clinic: Clinic, room: Str, date: Date) -> Bool {
   clinic.has_no_clash(room, date) and clinic.releases_are_held(room, date)
 }
 
@@ -110,7 +110,12 @@ spec fn spillover_in(
 }
 
 // Says whether the block has a session on this date, and some of it isn't excused.
-spec fn counts_for_advice(clinic: Clinic, policy: Policy, block: Block, date: Date) -> Bool {
+internal spec fn counts_for_advice(
+  clinic: Clinic,
+  policy: Policy,
+  block: Block,
+  date: Date,
+) -> Bool {
   excuses = clinic.excuses_on(block.room, date, policy.notice_days)
   clinic.takes_place(block.when, date) and any minute in block.span.start..block.span.end {
     not is_excused(excuses, block.surgeon, minute)
