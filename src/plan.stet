@@ -1,12 +1,12 @@
 // The next timetable: each block has what its advice leaves, and grows where its lists need it to.
-part plan_spec, plan_lemmas
+part plan_spec, plan_promises, plan_lemmas
 
 import time { Date }
 import ./block_use { Excuses }
 import ./clinic { Block, Clinic, Room }
 import ./day { RoomDay, Session }
 import ./lists
-import ./needs { kept_hours, needed_hours }
+import ./needs { is_often_reached, kept_hours, needed_hours, step_start }
 import ./report { BlockAdvice, Period, Policy, Report, analyze, counts_for_advice, is_sound_day }
 import ./span { Minute, Span }
 import ./timetable { PlannedBlock }
