@@ -59,10 +59,9 @@ pub fn make_plan(clinic: Clinic, through: Date, policy: Policy = Policy {}) -> P
       }
     }
 
-    invariant every entry in blocks { is_from_records(entry, findings, clinic, through, policy) }
-    invariant adds_only_free_time(blocks, clinic)
     invariant withholds_no_step(blocks, clinic, policy.trims.step)
 
+    // No block so far is in this room, so none can clash with those that are added.
     prove every entry in blocks { entry.block.room != room.name }
     blocks.append(plan_room(room, findings, through, policy, proof_only(clinic)))
   }

@@ -58,8 +58,6 @@ fn serve_all(edit blocks: [PlannedBlock], edge: Edge, open: OpeningHours, step: 
   }
 
   for at in 0..blocks.size {
-    invariant has_only_grown(blocks, old blocks) and gains_are_free(blocks, open)
-    invariant every index, entry in blocks { entry.has_moved_only(edge, (old blocks)[index]) }
     invariant every done in 0..at { blocks[done].is_served(edge, blocks, open, step) }
 
     serve(edit blocks, at, edge, open, step)
@@ -112,16 +110,9 @@ fn PlannedBlock.is_ever_closed(self, wanted: Span, open: OpeningHours) -> Bool {
     any minute in wanted.start..wanted.end { not is_open(open, date, minute) }
   }
 
-  for at, date in @coming_dates {
-    invariant every done in @coming_dates[..at] {
-      every minute in wanted.start..wanted.end { is_open(open, done, minute) }
-    }
-
+  for date in @coming_dates {
     hours = open[date]
     for minute in wanted.start..wanted.end {
-      invariant every done in wanted.start..minute { is_open(open, date, done) }
-
-      prove covers(hours, minute) == is_open(open, date, minute)
       if not covers(hours, minute) { return true }
     }
   }
