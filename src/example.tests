@@ -1,6 +1,8 @@
 // The README's report and its use of the library, on the clinic in example/. Importing the
 // library by its name shows only what another project would see.
-import laser_blocks { Files, Policy, analyze, as_text, read_clinic }
+import laser_blocks {
+  Files, Policy, TrimRule, analyze, as_text, make_plan, plan_as_text, read_clinic,
+}
 import time { Date }
 
 fn overall_scores(files: Files, through: Date) -> List<Text> {
@@ -32,6 +34,13 @@ const readme: Str = embed "../README.md"
 test "the README shows the example's whole report" {
   printed = as_text(analyze(read_clinic(example_files()), year_end))
   expect readme.contains("```\n{printed}```")
+}
+
+test "the README shows the example's plan" {
+  plan =
+    make_plan(read_clinic(example_files()), year_end, Policy { trims: TrimRule { required: 2 } })
+  printed = plan_as_text(plan)
+  expect readme.contains("```{printed.trim_prefix(as_text(plan.report))}```")
 }
 
 test "with three days' notice, Dr Bell's late release is left out too" {
