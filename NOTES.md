@@ -1,7 +1,12 @@
 # Notes
 
 ## Open questions about the spec
-None.
+- **Should a changeover ever take time that a block already holds?** The changeover ticket ends a block
+  sooner, by as many steps as leave N minutes. That can cut into the hours that its advice leaves, which
+  rules 4 and 11 forbid, and the ticket doesn't name them. So they win: an end gives up only steps that it
+  would have gained. With Amin at 08:00-12:00, Bell from 12:00 and `--changeover 15`, Amin still ends at
+  12:00, not 11:45, and the plan doesn't point out the missing changeover. If blocks should be cut, those
+  two rules have to change.
 
 ## Rules that must always hold
 1. Giving time back with enough notice never lowers my score, with the same cases.
@@ -19,7 +24,11 @@ None.
     block's planned hours in that room.
 11. My block gains a step only if my list reached it in the required number of its latest sessions that
     count, and it loses exactly what its advice takes.
-12. Everything above the plan, and every refusal of my records, is the same with or without `--plan`.
+12. Everything above the plan, and every refusal of my records, is the same with or without `--plan`,
+    and whatever the changeover.
+13. The plan never grows a block toward another surgeon's so that less than the changeover is left between
+    them on a coming date.
+14. A changeover of 0, which is the default, refuses no step and names nobody.
 
 ## Other rules that a user would notice
 - An unnamed case goes to the block it overlaps most, even in released time.
@@ -65,6 +74,10 @@ None.
 - A session that counts but has no list still takes its place in the lookback.
 - Releases and calibration on coming dates change nothing in the plan.
 - "Stopped by" names a block's own surgeon if another of their blocks is in the way. Hours that only
-  touch a refused step, and share no minute with it, don't meet it.
+  touch a refused step, and share no minute with it, don't meet it, though another surgeon's are named if
+  they're beyond it and a changeover is set.
+- A changeover is measured only in the direction that an edge grows, so a block may grow away from a
+  colleague who is too close. A surgeon's own block in between doesn't excuse it.
+- No changeover is needed across midnight, since the two blocks don't share a date.
 - Blocks that already clash on a coming date, with each other or with the opening hours, keep the hours
   that their advice leaves. The plan doesn't point the clash out.
