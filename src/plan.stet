@@ -43,7 +43,9 @@ pub fn make_plan(clinic: Clinic, through: Date, policy: Policy = Policy {}) -> P
   }
 
   claim if succeeds { adds_only_free_time(result.blocks, clinic) }
-  claim if succeeds { withholds_no_step(result.blocks, clinic, policy.trims.step) }
+  claim if succeeds {
+    withholds_no_step(result.blocks, clinic, policy.trims.step, policy.changeover)
+  }
 
   findings = analyze(clinic, through, policy)
   var blocks = List<PlannedBlock>()
@@ -59,7 +61,7 @@ pub fn make_plan(clinic: Clinic, through: Date, policy: Policy = Policy {}) -> P
       }
     }
 
-    invariant withholds_no_step(blocks, clinic, policy.trims.step)
+    invariant withholds_no_step(blocks, clinic, policy.trims.step, policy.changeover)
 
     // No block so far is in this room, so none can clash with those that are added.
     prove every entry in blocks { entry.block.room != room.name }
@@ -128,7 +130,9 @@ fn plan_room(
   }
 
   claim if succeeds { adds_only_free_time(result, clinic) }
-  claim if succeeds { withholds_no_step(result, clinic, policy.trims.step) }
+  claim if succeeds {
+    withholds_no_step(result, clinic, policy.trims.step, policy.changeover)
+  }
 
   past = past_days(room, findings.period, policy, clinic)
   coming = dates_after(through)
@@ -171,7 +175,7 @@ fn plan_room(
     }
   }
 
-  timetable.share_out(edit blocks, open, policy.trims.step)
+  timetable.share_out(edit blocks, open, policy.trims.step, policy.changeover)
   prove every entry in blocks {
     entry.block.room == room.name and every date in entry.coming_dates { coming.has(date) }
   }

@@ -84,3 +84,17 @@ test "the coming dates stop where the calendar does" {
   expect make_plan(clinic, on("9999-12-20")).blocks[0].coming_dates == [on("9999-12-27")]
   expect make_plan(clinic, on("9999-12-31")).blocks[0].coming_dates.is_empty()
 }
+
+test "a changeover holds back growth, but frees only what the advice takes" {
+  (bell_hours, planned, added) =
+    each(("13:00-14:00", "09:00-12:30", 30), ("12:00-14:00", "09:00-12:00", 0))
+  var clinic = late_clinic()
+  var bell = Block { ..clinic.blocks[0], surgeon: "Bell", span: during(bell_hours) }
+  bell.when.first = on("2027-03-01")
+  clinic.blocks.push(bell)
+  plan = make_plan(clinic, last_monday, Policy { ..two_of_three, changeover: 30 })
+  amin = plan.blocks[0]
+  expect amin.needs == during("09:00-13:00") and amin.planned == during(planned)
+  expect amin.stopped_by == Obstacles { surgeons: ["Bell"] }
+  expect plan.minutes_freed() == 52 * 60 and plan.minutes_added() == 52 * added
+}

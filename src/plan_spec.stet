@@ -106,14 +106,38 @@ spec fn is_refused(
     }
 }
 
+// Says whether another surgeon has any minute from `start` to `end`, on one of the block's dates.
+spec fn has_colleague(start: Int, end: Int, entry: PlannedBlock, blocks: [PlannedBlock]) -> Bool {
+  any other in blocks {
+    are_colleagues(entry, other)
+      and other.planned is some(hours)
+      and hours.start < end
+      and start < hours.end
+  }
+}
+
+// Says whether two blocks are different surgeons', in one room, and share a coming date.
+spec fn are_colleagues(entry: PlannedBlock, other: PlannedBlock) -> Bool {
+  other.block.surgeon != entry.block.surgeon
+    and other.block.room == entry.block.room
+    and any date in entry.coming_dates { other.coming_dates.has(date) }
+}
+
 // Says whether each edge that needs another step has to be refused it.
-spec fn withholds_no_step(blocks: [PlannedBlock], clinic: Clinic, step: Int) -> Bool {
+spec fn withholds_no_step(
+  blocks: [PlannedBlock],
+  clinic: Clinic,
+  step: Int,
+  changeover: Int,
+) -> Bool {
   every entry in blocks {
     if entry.coming_dates.size > 0 and entry.planned is some(hours) and entry.needs is some(needs) {
       (needs.start > hours.start - step
-          or is_refused(hours.start - step, hours.start, entry, blocks, clinic))
+          or is_refused(hours.start - step, hours.start, entry, blocks, clinic)
+          or has_colleague(hours.start - step - changeover, hours.start, entry, blocks))
         and (needs.end < hours.end + step
-          or is_refused(hours.end, hours.end + step, entry, blocks, clinic))
+          or is_refused(hours.end, hours.end + step, entry, blocks, clinic)
+          or has_colleague(hours.end, hours.end + step + changeover, entry, blocks))
     }
   }
 }

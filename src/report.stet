@@ -16,7 +16,8 @@ pub data Policy {
   notice_days: Days = 7,
   turnover_allowance: Minute = 10,
   trims: TrimRule = TrimRule {},
-  gap: Minute = 30,  // the longest wait for a case to join a list, which only a plan uses
+  gap: Minute = 30,        // the longest wait for a case to join a list, which only a plan uses
+  changeover: Minute = 0,  // the time that a plan leaves as it grows a block toward a colleague's
 }
 
 // Both dates are included.

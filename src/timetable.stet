@@ -4,7 +4,7 @@ part timetable_spec
 import time { Date }
 import unicode
 import ./clinic { Block }
-import ./span { Span, covers }
+import ./span { Minute, Span, covers }
 import ./trims { Step }
 
 // What's in the way of the step that was refused at either edge of a block.
@@ -29,49 +29,64 @@ pub type OpeningHours = Map<Date, List<Span>>
 type Edge = start | end
 
 // `blocks` are the room's, in the order of their rows, and so far have just the hours they kept.
-pub fn share_out(edit blocks: [PlannedBlock], open: OpeningHours, step: Step) {
+pub fn share_out(edit blocks: [PlannedBlock], open: OpeningHours, step: Step, changeover: Minute) {
   proved require every entry in blocks { entry.planned == entry.kept and entry.is_within_needs() }
 
   claim has_only_grown(blocks, old blocks) and gains_are_free(blocks, open)
   claim every entry in blocks {
-    entry.is_served(:start, blocks, open, step) and entry.is_served(:end, blocks, open, step)
+    entry.is_served(:start, blocks, open, step, changeover)
+      and entry.is_served(:end, blocks, open, step, changeover)
   }
 
-  serve_all(edit blocks, :end, open, step)
-  serve_all(edit blocks, :start, open, step)
+  serve_all(edit blocks, :end, open, step, changeover)
+  serve_all(edit blocks, :start, open, step, changeover)
   spec served = blocks
   for at in 0..blocks.size {
     invariant every index, entry in blocks {
       entry == PlannedBlock { ..served[index], stopped_by: entry.stopped_by }
     }
 
-    blocks[at].stopped_by = blocks[at].obstacles(blocks, open, step)
+    blocks[at].stopped_by = blocks[at].obstacles(blocks, open, step, changeover)
   }
 }
 
-fn serve_all(edit blocks: [PlannedBlock], edge: Edge, open: OpeningHours, step: Step) {
+fn serve_all(
+  edit blocks: [PlannedBlock],
+  edge: Edge,
+  open: OpeningHours,
+  step: Step,
+  changeover: Minute,
+) {
   proved require gains_are_free(blocks, open)
 
   claim has_only_grown(blocks, old blocks) and gains_are_free(blocks, open)
   claim every at, entry in blocks {
-    entry.has_moved_only(edge, (old blocks)[at]) and entry.is_served(edge, blocks, open, step)
+    entry.has_moved_only(edge, (old blocks)[at])
+      and entry.is_served(edge, blocks, open, step, changeover)
   }
 
   for at in 0..blocks.size {
-    invariant every done in 0..at { blocks[done].is_served(edge, blocks, open, step) }
+    invariant every done in 0..at { blocks[done].is_served(edge, blocks, open, step, changeover) }
 
-    serve(edit blocks, at, edge, open, step)
+    serve(edit blocks, at, edge, open, step, changeover)
   }
 }
 
-fn serve(edit blocks: [PlannedBlock], at: Int, edge: Edge, open: OpeningHours, step: Step) {
+fn serve(
+  edit blocks: [PlannedBlock],
+  at: Int,
+  edge: Edge,
+  open: OpeningHours,
+  step: Step,
+  changeover: Minute,
+) {
   require 0 <= at < blocks.size
   proved require gains_are_free(blocks, open)
 
   claim has_only_grown(blocks, old blocks) and gains_are_free(blocks, open)
   claim every other in 0..blocks.size { other == at or blocks[other] == (old blocks)[other] }
   claim blocks[at].has_moved_only(edge, (old blocks)[at])
-    and blocks[at].is_served(edge, blocks, open, step)
+    and blocks[at].is_served(edge, blocks, open, step, changeover)
 
   if blocks[at].coming_dates.is_empty() { return }
   while blocks[at].planned is some(hours) and blocks[at].next_step(edge, step) is some(wanted) {
@@ -80,7 +95,8 @@ fn serve(edit blocks: [PlannedBlock], at: Int, edge: Edge, open: OpeningHours, s
     invariant blocks[at].has_moved_only(edge, (old blocks)[at])
 
     entry = blocks[at]
-    if entry.is_ever_closed(wanted, open) or blocks.any(other => entry.meets(wanted, other)) {
+    if entry.is_ever_closed(wanted, open)
+        or blocks.any(other => entry.is_stopped_by(other, wanted, edge, changeover)) {
       return
     }
 
@@ -120,10 +136,23 @@ fn PlannedBlock.is_ever_closed(self, wanted: Span, open: OpeningHours) -> Bool {
   false
 }
 
-// Says whether any of `wanted` is planned for `other` on one of this block's coming dates.
-fn PlannedBlock.meets(self, wanted: Span, other: PlannedBlock) -> Bool {
-  other.planned is some(hours)
-    and hours.overlap(wanted) > 0
+// Says whether, on one of this block's coming dates, `other` has any of `wanted`, or is another
+// surgeon's and lies less than a changeover beyond it.
+fn PlannedBlock.is_stopped_by(
+  self,
+  other: PlannedBlock,
+  wanted: Span,
+  edge: Edge,
+  changeover: Minute,
+) -> Bool {
+  hours = other.planned else return false
+  minutes_left = match edge {
+    :start => wanted.start - hours.end
+    :end => hours.start - wanted.end
+  }
+
+  is_too_close = 0 <= minutes_left < changeover and other.block.surgeon != @block.surgeon
+  (hours.overlap(wanted) > 0 or is_too_close)
     and @coming_dates.any(date => other.coming_dates.has(date))
 }
 
@@ -133,12 +162,16 @@ fn PlannedBlock.obstacles(
   blocks: [PlannedBlock],
   open: OpeningHours,
   step: Step,
+  changeover: Minute,
 ) -> Obstacles {
-  refused = Edge.all.filter_map(edge => @next_step(edge, step))
-  in_the_way = blocks.filter(other => refused.any(wanted => @meets(wanted, other)))
+  refused = Edge.all.filter_map(edge => @next_step(edge, step).map(wanted => (edge, wanted)))
+  in_the_way = blocks.filter(other => {
+    refused.any(((edge, wanted)) => @is_stopped_by(other, wanted, edge, changeover))
+  })
+
   surgeons = Set.of(in_the_way.map(other => other.block.surgeon))
   Obstacles {
-    is_closed: refused.any(wanted => @is_ever_closed(wanted, open)),
+    is_closed: refused.any(((_, wanted)) => @is_ever_closed(wanted, open)),
     surgeons: surgeons.keys().sorted_by(name => unicode.name_key(name)),
   }
 }

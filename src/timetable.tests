@@ -15,9 +15,13 @@ fn asking(surgeon: Str, kept: Str, needs: Str, dates: [Date] = mondays) -> Plann
 }
 
 // Returns each block's planned hours and obstacles. The usual room is open from 08:00 to 17:00.
-fn served(take blocks: List<PlannedBlock>, clinic: Clinic = monday_clinic()) -> List<Text> {
+fn served(
+  take blocks: List<PlannedBlock>,
+  clinic: Clinic = monday_clinic(),
+  changeover: Minute = 0,
+) -> List<Text> {
   room = clinic.rooms()[0]
-  share_out(edit blocks, Map.of(mondays, date => (date, room.hours(date))), 15)
+  share_out(edit blocks, Map.of(mondays, date => (date, room.hours(date))), 15, changeover)
   blocks.map(entry => {
     var words: List<Text> = ["{entry.planned else panic("none is dropped")}"]
     if entry.stopped_by.is_closed { words.push("closed") }
@@ -67,4 +71,69 @@ test "the surgeons in the way are named once each, in order, by their final hour
     asking("Evans", "11:00-12:00", "11:00-12:00", mondays[..1]),
     asking("de Silva", "11:15-12:00", "11:00-12:00", mondays[1..]),
   ])[0] == "10:00-11:00 de Silva Evans"
+}
+
+test "an end stops in whole steps, and exactly the changeover is enough" {
+  (changeover, expected) = each(
+    (0, "08:00-13:00"),
+    (1, "08:00-12:45 Bell"),
+    (15, "08:00-12:45 Bell"),
+    (16, "08:00-12:30 Bell"),
+    (1440, "08:00-12:00 Bell"),
+  )
+  amin = asking("Amin", "08:00-12:00", "08:00-13:00")
+  bell = asking("Bell", "13:00-16:00", "13:00-16:00")
+  expect served([amin, bell], changeover: changeover) == [expected, "13:00-16:00"]
+}
+
+test "a start leaves the changeover after a colleague's new end" {
+  (changeover, expected) =
+    each((0, "10:30-12:00"), (15, "10:45-12:00 Amin"), (16, "11:00-12:00 Amin"))
+  bell = asking("Bell", "11:00-12:00", "10:30-12:00")
+  amin = asking("Amin", "08:00-10:00", "08:00-10:30")
+  expect served([bell, amin], changeover: changeover) == [expected, "08:00-10:30"]
+}
+
+test "blocks that are already too close keep their hours, and may grow apart" {
+  amin = asking("Amin", "09:00-12:00", "08:00-12:00")
+  bell = asking("Bell", "12:00-13:00", "12:00-14:00")
+  expect served([amin, bell], changeover: each(15, 1440)) == ["08:00-12:00", "12:00-14:00"]
+}
+
+test "an end gives up only what it would gain, even if that leaves less than the changeover" {
+  amin = asking("Amin", "08:00-12:00", "08:00-12:15")
+  bell = asking("Bell", "12:20-13:00", "12:20-13:00")
+  expect served([amin, bell], changeover: 30) == ["08:00-12:00 Bell", "12:20-13:00"]
+}
+
+test "a surgeon's own block, other dates, opening and closing need no changeover" {
+  early = asking("Amin", "09:00-10:00", "08:00-11:00", mondays[..1])
+  late = each(
+    asking("Amin", "11:00-16:00", "11:00-17:00"),
+    asking("Bell", "11:00-16:00", "11:00-17:00", mondays[1..]),
+  )
+  expect served([early, late], changeover: 60) == ["08:00-11:00", "11:00-17:00"]
+}
+
+test "a surgeon's own block in between doesn't excuse the changeover, and isn't named for it" {
+  expect served(
+    [
+      asking("Amin", "08:00-10:00", "08:00-10:30"),
+      asking("Amin", "10:30-10:45", "10:30-10:45"),
+      asking("Bell", "10:45-12:00", "10:45-12:00"),
+    ],
+    changeover: 30,
+  )[0] == "08:00-10:15 Bell"
+}
+
+test "a colleague is named if their final hours are just beyond a refused step, not behind it" {
+  expect served(
+    [
+      asking("Cho", "09:00-10:00", "09:00-10:00"),
+      asking("Amin", "10:00-10:15", "10:00-10:30"),
+      asking("Amin", "10:15-10:20", "10:15-10:20"),
+      asking("Bell", "11:00-12:00", "10:45-12:00"),
+    ],
+    changeover: 25,
+  )[1] == "10:00-10:15 Amin Bell"
 }

@@ -65,6 +65,7 @@ pub spec fn PlannedBlock.is_served(
   blocks: [PlannedBlock],
   open: OpeningHours,
   step: Step,
+  changeover: Minute,
 ) -> Bool {
   wanted = @next_step(edge, step) else return true
   @coming_dates.size == 0
@@ -72,9 +73,10 @@ pub spec fn PlannedBlock.is_served(
       any minute in wanted.start..wanted.end { not is_open(open, date, minute) }
     })
     or any other in blocks {
+      margin = if other.block.surgeon == @block.surgeon { 0 } else { changeover }
       other.planned is some(hours)
-        and hours.start < wanted.end
-        and wanted.start < hours.end
+        and hours.start < wanted.end + (if edge is :end { margin } else { 0 })
+        and wanted.start - (if edge is :start { margin } else { 0 }) < hours.end
         and any date in @coming_dates { other.coming_dates.has(date) }
     }
 }
