@@ -25,6 +25,7 @@ data Options {
   step: Step = usual.trims.step,                // trim or grow in steps of this many minutes
   plan: Bool = false,                           // also plan the next 52 weeks
   gap: Minute = usual.gap,                      // longest wait within a list, for the plan
+  changeover: Minute = usual.changeover,        // minutes to leave between surgeons, for the plan
 } where required <= lookback, "--required is above --lookback"
 
 Options is cli.Cli { folder as "FOLDER", through as "--through DATE" }
@@ -36,6 +37,7 @@ fn Options.policy(self) -> Policy {
     turnover_allowance: @turnover,
     trims: TrimRule { required: @required, lookback: @lookback, step: @step },
     gap: @gap,
+    changeover: @changeover,
   }
 }
 

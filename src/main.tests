@@ -77,8 +77,15 @@ test "each option reaches its rule" with scenarios {
 test "a wrong option or a missing file exits with 2" with scenarios {
   with_clinic(() => {
     for options in [
-      "--months 0", "--step 0", "--notice-days -1", "--turnover 1441", "--required 9",
-      "--gap -1", "--gap 1441 --plan",
+      "--months 0",
+      "--step 0",
+      "--notice-days -1",
+      "--turnover 1441",
+      "--required 9",
+      "--gap -1",
+      "--gap 1441 --plan",
+      "--changeover -1",
+      "--changeover 1441 --plan",
     ] {
       result = run_command("clinic --through 2026-04-06 {options}")
       expect result.exit_code == 2

@@ -9,12 +9,13 @@ fn just_headers() -> Files {
 }
 
 // Logs the same entries, exits and surgeons on each of these days of 2026.
-fn cases(days: Str, rows: [Str]) -> Text {
-  days.words().list().flat_map(day => rows.map(row => "Excimer,2026-{day},{row}\n")).join("")
+fn cases(days: Str, rows: [Str], room: Str = "Excimer") -> Text {
+  days.words().list().flat_map(day => rows.map(row => "{room},2026-{day},{row}\n")).join("")
 }
 
-// The plan has to follow the very report that's printed without it, which no gap changes.
-fn expect_plan(clinic: Files, options: Str, expected: Str, gap: Str = "") {
+// The plan has to follow the very report that's printed without it, which no gap or changeover
+// changes.
+fn expect_plan(clinic: Files, options: Str, expected: Str, plan_options: Str = "") {
   files: [(Str, [u8])] = [
     ("clinic/rooms.csv", clinic.rooms),
     ("clinic/blocks.csv", clinic.blocks),
@@ -27,7 +28,8 @@ fn expect_plan(clinic: Files, options: Str, expected: Str, gap: Str = "") {
     command = "clinic --through 2026-12-31 {options}"
     report = run_command(command).stdout
     expect run_command("{command} --gap 5") == CommandResult { stdout: report }
-    expect run_command("{command} {gap} --plan")
+    expect run_command("{command} --changeover 15") == CommandResult { stdout: report }
+    expect run_command("{command} {plan_options} --plan")
       == CommandResult { stdout: "{report}\n{expected}\n" }
   })
 }
@@ -89,7 +91,7 @@ test "a list stops at a long wait, a guest's case or an earlier list" with scena
     Diaz     Excimer  Mon 12:30-13:30  12:30-13:45  12:30-13:45
     Minutes freed: 0. Minutes added: 3,900.
     """
-  expect_plan(files, "--required 2 --lookback 3", expected, gap: "--gap 20")
+  expect_plan(files, "--required 2 --lookback 3", expected, plan_options: "--gap 20")
 }
 
 test "hours and blocks that are still to begin are in the way, but opposite weeks aren't"
@@ -163,4 +165,133 @@ test "dropped time is free, and a trimmed edge doesn't grow" with scenarios {
     Minutes freed: 9,360. Minutes added: 2,340.
     """
   expect_plan(files, "--required 2 --lookback 4", expected)
+}
+
+test "a block ends a changeover before a colleague's begins" with scenarios {
+  var files = just_headers()
+  files.rooms += "Excimer,Mon,,08:00,18:00,,"
+  files.blocks += """
+    Amin,Excimer,Mon,,08:00,12:00,,
+    Bell,Excimer,Mon,,13:00,16:00,,
+    """
+  files.cases += cases("12-07 12-14 12-21 12-28", ["08:00,13:00,Amin", "13:00,16:00,Bell"])
+  expected = """
+    Plan for the next 52 weeks
+    Surgeon  Room     Block            Needs        Planned      Stopped by
+    Amin     Excimer  Mon 08:00-12:00  08:00-13:00  08:00-12:45  Bell
+    Bell     Excimer  Mon 13:00-16:00  13:00-16:00  13:00-16:00
+    Minutes freed: 0. Minutes added: 2,340.
+    """
+  expect_plan(files, "--months 1 --required 2 --lookback 2", expected, "--changeover 15")
+}
+
+test "an end gives up whole steps for a changeover" with scenarios {
+  var files = just_headers()
+  files.rooms += "Excimer,Mon,,08:00,18:00,,"
+  files.blocks += """
+    Amin,Excimer,Mon,,08:00,12:00,,
+    Bell,Excimer,Mon,,13:10,16:00,,
+    """
+  files.holidays += "2027-05-31"
+  files.cases += cases("12-07 12-14 12-21 12-28", ["08:00,13:00,Amin", "13:10,16:00,Bell"])
+  expected = """
+    Plan for the next 52 weeks
+    Surgeon  Room     Block            Needs        Planned      Stopped by
+    Amin     Excimer  Mon 08:00-12:00  08:00-13:00  08:00-12:30  Bell
+    Bell     Excimer  Mon 13:10-16:00  13:10-16:00  13:10-16:00
+    Minutes freed: 0. Minutes added: 1,530.
+    """
+  expect_plan(files, "--months 1 --required 2 --lookback 2", expected, "--changeover 26")
+}
+
+test "a block starts a changeover after a colleague's new end" with scenarios {
+  var files = just_headers()
+  files.rooms += "Excimer,Mon,,08:00,18:00,,"
+  files.blocks += """
+    Bell,Excimer,Mon,,13:00,16:00,,
+    Amin,Excimer,Mon,,08:00,12:00,,
+    """
+  files.cases += cases("12-07 12-14 12-21 12-28", ["12:30,16:00,Bell", "08:00,12:30,Amin"])
+  expected = """
+    Plan for the next 52 weeks
+    Surgeon  Room     Block            Needs        Planned      Stopped by
+    Amin     Excimer  Mon 08:00-12:00  08:00-12:30  08:00-12:30
+    Bell     Excimer  Mon 13:00-16:00  12:30-16:00  12:45-16:00  Amin
+    Minutes freed: 0. Minutes added: 2,340.
+    """
+  expect_plan(files, "--months 1 --required 2 --lookback 2", expected, "--changeover 15")
+}
+
+test "own blocks, opposite weeks, other rooms and opening hours need no changeover" with scenarios {
+  var files = just_headers()
+  files.rooms += """
+    Excimer,Mon,,08:00,17:00,,
+    YAG,Mon,,08:00,17:00,,
+    """
+  files.blocks += """
+    Amin,Excimer,Mon,,08:30,11:00,,
+    Amin,Excimer,Mon,,12:00,13:00,,
+    Bell,Excimer,Mon,alternate,14:00,15:00,2026-12-07,
+    Cho,Excimer,Mon,alternate,16:00,16:30,2026-12-14,
+    Diaz,YAG,Mon,,12:00,14:00,,
+    """
+  files.cases += cases("12-07 12-14 12-21 12-28", ["08:00,12:00,Amin", "12:00,13:00,Amin"])
+  files.cases += cases("12-07 12-21", ["14:00,16:00,Bell"])
+  files.cases += cases("12-14 12-28", ["15:30,17:00,Cho"])
+  files.cases += cases("12-07 12-14 12-21 12-28", ["12:00,14:00,Diaz"], room: "YAG")
+  expected = """
+    Plan for the next 52 weeks
+    Surgeon  Room     Block                        Needs        Planned      Stopped by
+    Amin     Excimer  Mon 08:30-11:00              08:00-12:00  08:00-12:00
+    Amin     Excimer  Mon 12:00-13:00              12:00-13:00  12:00-13:00
+    Bell     Excimer  Mon (alternate) 14:00-15:00  14:00-16:00  14:00-16:00
+    Cho      Excimer  Mon (alternate) 16:00-16:30  15:30-17:00  15:30-17:00
+    Diaz     YAG      Mon 12:00-14:00              12:00-14:00  12:00-14:00
+    Minutes freed: 0. Minutes added: 7,800.
+    """
+  expect_plan(files, "--months 1 --required 2 --lookback 2", expected, "--changeover 30")
+}
+
+test "a changeover goes by the hours that advice leaves" with scenarios {
+  var files = just_headers()
+  files.rooms += "Excimer,Mon,,08:00,18:00,,"
+  files.blocks += """
+    Amin,Excimer,Mon,,08:00,11:00,,
+    Cho,Excimer,Mon,,11:00,12:00,,
+    Bell,Excimer,Mon,,12:00,16:00,,
+    """
+  files.cases += cases("12-07 12-14 12-21 12-28", ["13:00,16:00,Bell"])
+  files.cases += cases("12-07 12-21", ["08:00,11:00,Amin"])
+  files.cases += cases("12-14 12-28", ["08:00,13:00,Amin"])
+  expected = """
+    Plan for the next 52 weeks
+    Surgeon  Room     Block            Needs        Planned      Stopped by
+    Amin     Excimer  Mon 08:00-11:00  08:00-13:00  08:00-12:30  Bell
+    Bell     Excimer  Mon 12:00-16:00  13:00-16:00  13:00-16:00
+    Cho      Excimer  Mon 11:00-12:00  none         none
+    Minutes freed: 6,240. Minutes added: 4,680.
+    """
+  expect_plan(files, "--months 1 --required 2 --lookback 4", expected, "--changeover 30")
+}
+
+test "each colleague less than a changeover beyond the step is named" with scenarios {
+  var files = just_headers()
+  files.rooms += "Excimer,Mon,,08:00,18:00,,"
+  files.blocks += """
+    Amin,Excimer,Mon,,09:00,12:00,,
+    Diaz,Excimer,Mon,,13:00,15:00,2027-11-08,2027-11-08
+    Cho,Excimer,Mon,,13:10,15:00,2027-06-07,2027-06-07
+    Bell,Excimer,Mon,,13:15,15:00,2027-03-01,2027-03-01
+    """
+  files.cases += cases("12-07 12-14 12-21 12-28", ["07:30,13:00,Amin"])
+  expected = """
+    Plan for the next 52 weeks
+    Surgeon  Room     Block            Needs        Planned      Stopped by
+    Amin     Excimer  Mon 09:00-12:00  07:30-13:00  08:00-12:30  closed, Cho, Diaz
+    Bell     Excimer  Mon 13:15-15:00  13:15-15:00  13:15-15:00
+    Cho      Excimer  Mon 13:10-15:00  13:10-15:00  13:10-15:00
+    Diaz     Excimer  Mon 13:00-15:00  13:00-15:00  13:00-15:00
+    Minutes freed: 0. Minutes added: 4,680.
+    """
+  expect_plan(files, "--months 1 --required 2 --lookback 2", expected, "--changeover 30")
 }
