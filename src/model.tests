@@ -389,32 +389,74 @@ fn Model.obstacles(self, entry: PlannedBlock, steps: [Span], plan: [PlannedBlock
     }
   }
 
-  found.surgeons.sort_by(name => name.lower_ascii())
   found
+}
+
+// Names the other surgeons whose hours lie less than a changeover after `hours`, or else before.
+fn Model.too_close(
+  self,
+  entry: PlannedBlock,
+  hours: Span,
+  is_end: Bool,
+  plan: [PlannedBlock],
+) -> List<Text> {
+  plan.filter_map(other => {
+    theirs = try other.planned
+    (earlier, later) = if is_end { (hours, theirs) } else { (theirs, hours) }
+    is_near = other.block.surgeon != entry.block.surgeon
+      and other.block.room == entry.block.room
+      and earlier.end <= later.start < earlier.end + @policy.changeover
+      and entry.coming_dates.any(date => falls_on(other.block.when, date))
+    if is_near { other.block.surgeon } else { none }
+  })
+}
+
+// Returns how many of the steps that an edge needs it gets.
+fn Model.steps_served(
+  self,
+  entry: PlannedBlock,
+  steps: [Span],
+  is_end: Bool,
+  plan: [PlannedBlock],
+) -> Int {
+  var served = steps.find_where(step => {
+    @obstacles(entry, [step], plan) != Obstacles {}
+      or (not is_end and not @too_close(entry, step, is_end, plan).is_empty())
+  }) else steps.size
+
+  // An end gives steps back, but only advice takes a block's own time.
+  while is_end
+      and served > 0
+      and not @too_close(entry, steps[served - 1], is_end, plan).is_empty() {
+    served -= 1
+  }
+
+  served
 }
 
 // Serves every room's blocks together, in the order of their rows.
 fn Model.plan(self, through: Date) -> List<PlannedBlock> {
   var plan = current_blocks(@clinic, through).map(block => @before_growth(block, through))
-  var refused = List.filled(plan.size, List<Span>())
+  var refused = List.filled(plan.size, List<(Span, Bool)>())
   for is_end in [true, false] {
     for at in 0..plan.size {
       steps = @needed_steps(plan[at], is_end)
       for step in steps { plan[at].needs = with_step(plan[at].needs, step) }
       if plan[at].coming_dates.is_empty() { continue }
-      for step in steps {
-        if @obstacles(plan[at], [step], plan) != Obstacles {} {
-          refused[at].push(step)
-          break
-        }
-
-        plan[at].planned = with_step(plan[at].planned, step)
-      }
+      served = @steps_served(plan[at], steps, is_end, plan)
+      for step in steps[..served] { plan[at].planned = with_step(plan[at].planned, step) }
+      if steps.get(served) is some(step) { refused[at].push((step, is_end)) }
     }
   }
 
   for at in 0..plan.size {
-    plan[at].stopped_by = @obstacles(plan[at], refused[at], plan)
+    var found = @obstacles(plan[at], refused[at].map(((step, _)) => step), plan)
+    for (step, is_end) in refused[at] {
+      for name in @too_close(plan[at], step, is_end, plan) { found.surgeons.push_unique(name) }
+    }
+
+    found.surgeons.sort_by(name => name.lower_ascii())
+    plan[at].stopped_by = found
   }
 
   plan

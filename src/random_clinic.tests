@@ -69,6 +69,25 @@ pub fn question_to_plan(seed: u64) -> Question {
   question
 }
 
+// Here short blocks also begin in the coming year, just beyond where others' lists overrun.
+pub fn question_with_changeover(seed: u64) -> Question {
+  var question = question_to_plan(seed), rng = random.new(seed +% 1)
+  question.policy.changeover = pick(edit rng, [1, 5, 6, 10, 15, 26, 1440])
+
+  // An edge has to need several steps for a changeover to leave it only some.
+  question.policy.trims.step = pick(edit rng, [1, 2, 3, 5, 7])
+  for block in copy question.clinic.blocks {
+    start = pick(edit rng, [block.span.start - 25, block.span.end + 5]) + rng.below(15)
+    when = Recurrence { ..block.when, first: shifted(question.through, rng.between(1, 400)) }
+    if when.last is none and rng.chance(0.5) {
+      (surgeon, span) = (pick(edit rng, surgeons), Span { start, end: start + 5 })
+      question.clinic.blocks.push(Block { surgeon, room: block.room, when, span })
+    }
+  }
+
+  question
+}
+
 // Gives each of the block's dates a run of cases that begins at `entry`.
 fn add_overruns(edit rng: Rng, edit clinic: Clinic, block: Block, entry: Int) {
   for date in calendar.filter(date => falls_on(block.when, date)) {
