@@ -53,3 +53,12 @@ report, plan = run("--step", "1", "--plan").split("\nPlan for the next 52 weeks\
 assert report == run("--step", "1"), report
 assert plan.count("11:05-12:05  08:30-15:10  08:30-15:10\n") == 50, plan
 assert plan.endswith(f"Minutes freed: 0. Minutes added: {50 * 52 * 340:,}.\n"), plan
+
+# A colleague who begins next year at 15:00 holds each of them back by the changeover.
+write("blocks", "surgeon,room,weekday,weeks,start,end,from,until",
+      [f"{who}{room}{day},R{room},{day},,{hours}," for room in ROOMS for day in WEEKDAYS
+       for who, hours in [("S", "11:05,12:05,"), ("New", "15:00,17:00,2027-06-01")]])
+for changeover, end, added in [("20", "14:40", 310), ("1440", "12:05", 155)]:
+    plan = run("--step", "1", "--plan", "--changeover", changeover)
+    assert plan.count(f"11:05-12:05  08:30-15:10  08:30-{end}  New") == 50, plan
+    assert plan.endswith(f"Minutes freed: 0. Minutes added: {50 * 52 * added:,}.\n"), plan
