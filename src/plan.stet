@@ -43,6 +43,7 @@ pub fn make_plan(clinic: Clinic, through: Date, policy: Policy = Policy {}) -> P
   }
 
   claim if succeeds { adds_only_free_time(result.blocks, clinic) }
+  claim if succeeds { leaves_changeovers(result.blocks, policy.changeover) }
   claim if succeeds {
     withholds_no_step(result.blocks, clinic, policy.trims.step, policy.changeover)
   }
@@ -61,6 +62,7 @@ pub fn make_plan(clinic: Clinic, through: Date, policy: Policy = Policy {}) -> P
       }
     }
 
+    invariant leaves_changeovers(blocks, policy.changeover)
     invariant withholds_no_step(blocks, clinic, policy.trims.step, policy.changeover)
 
     // No block so far is in this room, so none can clash with those that are added.
@@ -130,6 +132,7 @@ fn plan_room(
   }
 
   claim if succeeds { adds_only_free_time(result, clinic) }
+  claim if succeeds { leaves_changeovers(result, policy.changeover) }
   claim if succeeds {
     withholds_no_step(result, clinic, policy.trims.step, policy.changeover)
   }

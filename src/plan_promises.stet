@@ -53,6 +53,51 @@ pub proof fn added_time_can_be_used(
   }
 }
 
+// Staff never have to reset a room in less than the changeover because a block has grown: a
+// colleague has none of that many minutes beyond a minute that was gained.
+pub proof fn growth_leaves_time_to_change_over(
+  clinic: Clinic,
+  through: Date,
+  policy: Policy,
+  date: Date,
+  mine: PlannedBlock,
+  other: PlannedBlock,
+  my_minute: Int,
+  their_minute: Int,
+) {
+  require other.block.surgeon != mine.block.surgeon, other.block.room == mine.block.room
+  require is_in_coming_year(date, through)
+  require clinic.takes_place(mine.block.when, date), clinic.takes_place(other.block.when, date)
+  require mine.holds(my_minute), other.holds(their_minute)
+
+  claim if make_plan(clinic, through, policy) returns plan
+      and plan.blocks.has(mine)
+      and plan.blocks.has(other) {
+    (if mine.block.span.end <= my_minute < their_minute {
+      their_minute - my_minute > policy.changeover
+    })
+      and if their_minute < my_minute < mine.block.span.start {
+        my_minute - their_minute > policy.changeover
+      }
+  }
+
+  if make_plan(clinic, through, policy) returns plan
+      and plan.blocks.has(mine)
+      and plan.blocks.has(other) {
+    prove mine.coming_dates.has(date) and other.coming_dates.has(date)
+    prove mine.keeps_clear_of(other, policy.changeover)
+    prove mine.is_within_needs()
+    prove mine.kept is some(kept)
+      and mine.block.span.start <= kept.start
+      and kept.end <= mine.block.span.end
+    prove every minute: Int { not (mine.gains(minute) and other.holds(minute)) }
+    if other.planned is some(theirs) {
+      prove not mine.gains(theirs.start) and not mine.gains(theirs.end - 1)
+      prove not (mine.gains(my_minute) and other.holds(my_minute))
+    }
+  }
+}
+
 // Of its own hours, a block loses exactly what its advice takes.
 pub proof fn only_advice_takes_time(clinic: Clinic, through: Date, policy: Policy, minute: Int) {
   claim if make_plan(clinic, through, policy) returns plan {

@@ -123,6 +123,14 @@ spec fn are_colleagues(entry: PlannedBlock, other: PlannedBlock) -> Bool {
     and any date in entry.coming_dates { other.coming_dates.has(date) }
 }
 
+spec fn leaves_changeovers(blocks: [PlannedBlock], changeover: Int) -> Bool {
+  every entry in blocks {
+    every other in blocks {
+      if are_colleagues(entry, other) { entry.keeps_clear_of(other, changeover) }
+    }
+  }
+}
+
 // Says whether each edge that needs another step has to be refused it.
 spec fn withholds_no_step(
   blocks: [PlannedBlock],

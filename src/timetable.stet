@@ -33,6 +33,7 @@ pub fn share_out(edit blocks: [PlannedBlock], open: OpeningHours, step: Step, ch
   proved require every entry in blocks { entry.planned == entry.kept and entry.is_within_needs() }
 
   claim has_only_grown(blocks, old blocks) and gains_are_free(blocks, open)
+  claim gains_keep_clear(blocks, changeover)
   claim every entry in blocks {
     entry.is_served(:start, blocks, open, step, changeover)
       and entry.is_served(:end, blocks, open, step, changeover)
@@ -57,9 +58,10 @@ fn serve_all(
   step: Step,
   changeover: Minute,
 ) {
-  proved require gains_are_free(blocks, open)
+  proved require gains_are_free(blocks, open) and gains_keep_clear(blocks, changeover)
 
   claim has_only_grown(blocks, old blocks) and gains_are_free(blocks, open)
+  claim gains_keep_clear(blocks, changeover)
   claim every at, entry in blocks {
     entry.has_moved_only(edge, (old blocks)[at])
       and entry.is_served(edge, blocks, open, step, changeover)
@@ -81,9 +83,10 @@ fn serve(
   changeover: Minute,
 ) {
   require 0 <= at < blocks.size
-  proved require gains_are_free(blocks, open)
+  proved require gains_are_free(blocks, open) and gains_keep_clear(blocks, changeover)
 
   claim has_only_grown(blocks, old blocks) and gains_are_free(blocks, open)
+  claim gains_keep_clear(blocks, changeover)
   claim every other in 0..blocks.size { other == at or blocks[other] == (old blocks)[other] }
   claim blocks[at].has_moved_only(edge, (old blocks)[at])
     and blocks[at].is_served(edge, blocks, open, step, changeover)
@@ -91,6 +94,7 @@ fn serve(
   if blocks[at].coming_dates.is_empty() { return }
   while blocks[at].planned is some(hours) and blocks[at].next_step(edge, step) is some(wanted) {
     invariant has_only_grown(blocks, old blocks) and gains_are_free(blocks, open)
+    invariant gains_keep_clear(blocks, changeover)
     invariant every other in 0..blocks.size { other == at or blocks[other] == (old blocks)[other] }
     invariant blocks[at].has_moved_only(edge, (old blocks)[at])
 

@@ -58,6 +58,25 @@ pub spec fn gains_are_free(blocks: [PlannedBlock], open: OpeningHours) -> Bool {
   }
 }
 
+// Says whether each edge of this block that has grown toward `other` is a changeover away from it.
+pub spec fn PlannedBlock.keeps_clear_of(self, other: PlannedBlock, changeover: Int) -> Bool {
+  if @kept is some(kept) and @planned is some(hours) and other.planned is some(theirs) {
+    (if kept.end < hours.end <= theirs.start { hours.end + changeover <= theirs.start })
+      and if theirs.end <= hours.start < kept.start { theirs.end + changeover <= hours.start }
+  }
+}
+
+pub spec fn gains_keep_clear(blocks: [PlannedBlock], changeover: Int) -> Bool {
+  every entry in blocks {
+    every other in blocks {
+      if other.block.surgeon != entry.block.surgeon
+          and any date in entry.coming_dates { other.coming_dates.has(date) } {
+        entry.keeps_clear_of(other, changeover)
+      }
+    }
+  }
+}
+
 // Says whether the edge has all the steps that it needs, or can't have the next.
 pub spec fn PlannedBlock.is_served(
   self,
