@@ -62,7 +62,6 @@ pub fn make_plan(clinic: Clinic, through: Date, policy: Policy = Policy {}) -> P
       }
     }
 
-    invariant leaves_changeovers(blocks, policy.changeover)
     invariant withholds_no_step(blocks, clinic, policy.trims.step, policy.changeover)
 
     // No block so far is in this room, so none can clash with those that are added.

@@ -93,7 +93,6 @@ pub proof fn growth_leaves_time_to_change_over(
     prove every minute: Int { not (mine.gains(minute) and other.holds(minute)) }
     if other.planned is some(theirs) {
       prove not mine.gains(theirs.start) and not mine.gains(theirs.end - 1)
-      prove not (mine.gains(my_minute) and other.holds(my_minute))
     }
   }
 }
