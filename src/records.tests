@@ -287,3 +287,28 @@ test "every kind of refusal counts the empty lines above it" {
   expect problem(with_cases("\n".repeat(above) + cases))
     .starts_with("cases.csv, line {line + above}: ")
 }
+
+test "a quoted cell that runs past its line is refused there, in any file, column or heading" (
+  seed: u64,
+) {
+  var files = as_files(random_question(seed).clinic), rng = random.new(seed)
+  name = each("rooms", "blocks", "holidays", "cases", "calibrations", "releases")
+  edit text = match name {
+    "rooms" => files.rooms
+    "blocks" => files.blocks
+    "holidays" => files.holidays
+    "cases" => files.cases
+    "calibrations" => files.calibrations
+    else => files.releases
+  }
+
+  var rows = csv.rows(text, ',').map(row => row + ["note"])
+  opens = rng.below(rows.size)
+  closes = rng.between(opens + 1, rows.size)
+  column = rng.below(rows[0].size)
+  rows[opens][column].insert(0, "\"")
+  if closes < rows.size { rows[closes][column] += "\"" }
+
+  text = rows.map(row => row.join(",")).join(if rng.chance(0.5) { "\n" } else { "\r\n" })
+  expect problem(files) == "{name}.csv, line {opens + 1}: a quote isn't closed"
+}
