@@ -29,6 +29,7 @@
 13. The plan never grows a block toward another surgeon's so that less than the changeover is left between
     them on a coming date.
 14. A changeover of 0, which is the default, refuses no step and names nobody.
+15. Every line after the header that isn't blank is read as one record, or the file is refused.
 
 ## Other rules that a user would notice
 - An unnamed case goes to the block it overlaps most, even in released time.
@@ -46,6 +47,8 @@
   that has no opening hours. Within the period, so are overlapping cases or blocks in one room, a block
   outside opening hours, and a release that misses all of its surgeon's blocks.
 - A release that runs past its surgeon's block gives back just the part that they hold.
+- A carriage return inside a quoted cell counts as the end of its line, so the file is refused.
+- A row whose cells are all empty is blank, if it has as many as the header.
 - A column that's read can't be in a file twice, though an ignored one can.
 - The files have to be UTF-8, and none can be a link that leads out of the folder.
 - Times are whole minutes on the wall clock, and no span crosses midnight. 24:00 ends a day.

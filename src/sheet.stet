@@ -12,8 +12,14 @@ pub BadLine is Shown {
   fn text(self) -> Text { "{@file}, line {@line}: {@problem}" }
 }
 
-// A column has no position if it's optional, and the file doesn't have it.
-pub type Row { file: Str, reader: csv.Reader, positions: Map<Text, Int?> = Map() }
+pub type Row {
+  file: Str,
+  lines: List<Str>,
+  lines_read: Size = 0,
+  line: Int = 1,
+  reader: csv.LineReader,
+  positions: Map<Text, Int?> = Map(),  // none for an optional column that the file doesn't have
+}
 
 // Reads each row that isn't blank. The header needs `columns`, in any order. Any others are
 // ignored, unless they're among the `optional` ones.
@@ -24,28 +30,44 @@ pub fn read_rows<T: Owned>(
   read: fn(Row) -> T fails BadLine,
   optional: [Str] = [],
 ) -> List<T> {
-  var items = List<T>()
-  {
-    // csv.named_reader would refuse a repeated heading even among the ignored columns.
-    var row = Row { file, reader: csv.reader(text, ',') }
-    row.read_header(columns, optional)
-    width = row.reader.row.size
-    while row.reader.next() {
-      if row.reader.row.size != width {
-        fail row.bad("a row has a different number of cells than the header")
-      }
-
-      if not row.reader.row.all(cell => trimmed(cell).is_empty()) { items.push(read(row)) }
+  // csv.named_line_reader would refuse a repeated heading even among the ignored columns. The
+  // text is already in memory, so a row may be as long as all of it.
+  reader = csv.line_reader_with(csv.Options { max_row_bytes: Size.largest() })
+  var row = Row { file, lines: text.lines(), reader }, items = List<T>()
+  row.read_header(columns, optional)
+  width = row.reader.row.size
+  while row.next() {
+    if row.reader.row.size != width {
+      fail row.bad("a row has a different number of cells than the header")
     }
-  } catch csv.ParseError(e) {
-    fail BadLine { file, line: e.line, problem: "{e.kind.message()}" }
+
+    if not row.reader.row.all(cell => trimmed(cell).is_empty()) { items.push(read(row)) }
   }
 
   items
 }
 
+// Moves to the next line that isn't blank, or returns false if there's none. A row is always one
+// line. CSV lets a quoted cell run on, but then two stray quotes swallow the rows between them.
+fn Row.next(edit self) -> Bool {
+  while @lines_read < @lines.size {
+    text = @lines[@lines_read]
+    @lines_read += 1
+    if text.is_empty() { continue }
+    @line = @lines_read
+    match @reader.add_line(text) {
+      :invalid(kind) => fail @bad("{kind.message()}")
+      // A lone CR can only be inside quotes here, and an editor shows it as the end of a line.
+      :row if not text.has('\r') => return true
+      else => fail @bad("{csv.ErrorKind.unclosed_quote.message()}")
+    }
+  }
+
+  false
+}
+
 fn Row.read_header(edit self, required: [Str], optional: [Str]) {
-  headings: List<Text> = if @reader.next() {
+  headings: List<Text> = if @next() {
     @reader.row.map(cell => trimmed(cell).lower_ascii())
   } else {
     []
@@ -65,7 +87,7 @@ fn trimmed(text: Str) -> Str {
   unicode.trim_where(text, c => c.is_space() or unicode.category(c) is :format)
 }
 
-fn Row.bad(self, problem: Str) -> BadLine { BadLine { file: @file, line: @reader.line, problem } }
+fn Row.bad(self, problem: Str) -> BadLine { BadLine { file: @file, line: @line, problem } }
 
 fn Row.cell(self, column: Str) -> Str {
   if @positions[column] is some(at) { trimmed(@reader.row[at]) } else { "" }

@@ -37,3 +37,7 @@ test "each line that isn't blank is one record, or the first that isn't is refus
 
   expect numbers_read(lines) == expected
 }
+
+test "a line may be of any length" {
+  expect numbers_read(["line,note", "2,\"{"a".repeat(2_000_000)}\"", "3,"]) == ["2", "3"]
+}
