@@ -4,12 +4,11 @@ import ./helpers { yag_files }
 import ./main
 import ./records { Files }
 
-// Room X is open on Mondays. These rows of blocks.csv and cases.csv follow the usual headers.
-fn clinic_with(blocks: Str = "Amin,X,Mon,,08:00,12:00,,\n", cases: Str = "") -> Files {
+// Room X is open on Mondays, and Amin has the mornings.
+fn room_x() -> Files {
   var files = yag_files()
   files.rooms = "room,weekday,weeks,start,end,from,until\nX,Mon,,08:00,18:00,,\n"
-  files.blocks += blocks
-  files.cases += cases
+  files.blocks += "Amin,X,Mon,,08:00,12:00,,\n"
   files
 }
 
@@ -25,6 +24,10 @@ fn expect_result(clinic: Files, options: Str, expected: CommandResult) {
   scenarios.run(main.main, autostart: false, files: files, () => {
     expect run_command("clinic --through 2026-12-31 {options}") == expected
   })
+}
+
+fn expect_report(clinic: Files, options: Str, expected: Str) {
+  expect_result(clinic, options, CommandResult { stdout: "{expected}\n" })
 }
 
 fn expect_open_quote(clinic: Files, place: Str) {
@@ -49,7 +52,7 @@ test "quote marks in two notes don't swallow the cases between them" with scenar
     X,2026-12-21,08:00,12:00,Amin,pad 2"
     X,2026-12-28,08:00,12:00,Amin,
     """
-  expect_open_quote(Files { ..clinic_with(), cases }, "cases.csv, line 7")
+  expect_open_quote(Files { ..room_x(), cases }, "cases.csv, line 7")
 }
 
 test "ditto marks are refused, and no patient's name is printed" with scenarios {
@@ -59,17 +62,72 @@ test "ditto marks are refused, and no patient's name is printed" with scenarios 
     Bo Ray,X,2026-10-05,09:00,10:00,"
     Cy Fox,X,2026-10-05,10:00,12:00,"
     """
-  expect_open_quote(Files { ..clinic_with(), cases }, "cases.csv, line 3")
+  expect_open_quote(Files { ..room_x(), cases }, "cases.csv, line 3")
 }
 
 test "a note of two lines is refused, even in a column that's ignored" with scenarios {
-  cases = ["07", "14", "21", "28"].map(day => "X,2026-12-{day},08:00,12:00,Amin\n").join("")
-  holidays = """
+  var files = room_x()
+  for day in ["07", "14", "21", "28"] { files.cases += "X,2026-12-{day},08:00,12:00,Amin\n" }
+  files.holidays = """
     date,note
     2026-12-25,"Closed, all day"
 
     2026-12-26,"Closed.
     Phones are diverted"
     """
-  expect_open_quote(Files { ..clinic_with(cases: cases), holidays }, "holidays.csv, line 4")
+  expect_open_quote(files, "holidays.csv, line 4")
+}
+
+test "spaces and marks that can't be seen split no surgeon and no room" with scenarios {
+  var files = room_x()
+  files.rooms = """
+    room,weekday,weeks,start,end,from,until
+    Room 1,Mon,,08:00,18:00,,
+    """
+  files.blocks = """
+    surgeon,room,weekday,weeks,start,end,from,until
+    Dr Cho,Room 1,Mon,,08:00,12:00,,
+    """
+  files.cases = """
+    room,date,entry,exit,surgeon
+    Room\u{a0}1,2026-12-07,08:00,13:00,Dr\u{a0}Cho
+    Room 1,2026-12-14,08:00,13:00,Dr \u{200e}Cho
+    Room 1,2026-12-28,08:00,13:00,Dr  Cho
+    Room 1,2026-12-28,15:00,15:20,Amin
+    """
+  files.calibrations = """
+    room,date,start,end
+    Room \u{200b} 1,2026-12-14,17:00,17:30
+    """
+  files.releases = """
+    surgeon,room,date,start,end,notified
+    Dr C\u{ad}ho,Room\t1,2026-12-21,,,2026-11-02
+    """
+  expected = """
+    Laser room block use, 2026-12-07 to 2026-12-28
+
+    Scores
+    Surgeon  2026-12  Overall
+    Amin           -        -
+    Dr Cho    100.0%   100.0%
+
+    Surgeons' minutes
+    Surgeon  Allocated  Used  Turnover  Unused  Released  Calibration  Spillover
+    Amin             0     0         0       0         0            0         20
+    Dr Cho         960   720         0       0       240            0        180
+
+    Rooms' minutes (calibration is part of idle)
+    Room     Open  In block  Spillover  Turnover   Idle  (Calibration)  After hours
+    Room 1  2,400       720        200         0  1,480             30            0
+
+    Recommendations
+    Surgeon  Room    Block            Advice
+    Dr Cho   Room 1  Mon 08:00-12:00  keep
+
+    Plan for the next 52 weeks
+    Surgeon  Room    Block            Needs        Planned      Stopped by
+    Dr Cho   Room 1  Mon 08:00-12:00  08:00-13:00  08:00-13:00
+    Minutes freed: 0. Minutes added: 3,120.
+    """
+  expect_report(files, "--months 1 --required 2 --lookback 3 --plan", expected)
 }
