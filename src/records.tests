@@ -1,11 +1,11 @@
 import csv
 import laser_blocks
 import random { Rng }
+import ./csv_files { as_files }
 import ./helpers { during, monday_clinic, monday_files, on, release, visit }
 import ./model { is_in_months }
 import ./random_clinic { Question, random_question }
 import ./recurrence { Recurrence }
-import ./span { Span }
 
 fn with_block(row: Str) -> Files {
   Files { ..monday_files(), blocks: "surgeon,room,weekday,weeks,start,end,from,until\n{row}\n" }
@@ -100,43 +100,6 @@ test "a missing column, an empty file and half of a release's span are refused" 
   releases = "surgeon,room,date,start,end,notified\nAmin,Excimer,2026-03-16,11:00,,2026-03-02\n"
   expect problem(Files { ..monday_files(), releases })
     == "releases.csv, line 2: end must be a time from 00:00 to 24:00, in whole minutes"
-}
-
-fn time_cells(span: Span) -> Text { "{span}".replace("-", ",") }
-
-// Writes the columns weekday, weeks, from and until.
-fn recurrence_cells(when: Recurrence) -> Text {
-  weeks: Text = match when.weeks {
-    :all => "all"
-    :alternate(_) => "alternate"
-    :of_month(chosen) => chosen.map(week => week.label).join(" ")
-  }
-
-  limits = [when.first, when.last].map(limit => limit.map(date => "{date}") else "")
-  "{when.weekday.name},{weeks},{limits.join(",")}"
-}
-
-fn sheet(header: Str, rows: [Text]) -> Text { "{header}\n{rows.join("\n")}" }
-
-fn as_files(clinic: Clinic) -> Files {
-  Files {
-    rooms: sheet("room,weekday,weeks,from,until,start,end", clinic.openings.map(opening => {
-      "{opening.room},{recurrence_cells(opening.when)},{time_cells(opening.span)}"
-    })),
-    blocks: sheet("room,surgeon,weekday,weeks,from,until,start,end", clinic.blocks.map(block => {
-      "{block.room},{block.surgeon},{recurrence_cells(block.when)},{time_cells(block.span)}"
-    })),
-    holidays: sheet("date", clinic.holidays.map(date => "{date}")),
-    cases: sheet("room,surgeon,date,entry,exit", clinic.visits.map(case => {
-      "{case.room},{case.surgeon else ""},{case.date},{time_cells(case.span)}"
-    })),
-    calibrations: sheet("room,date,start,end", clinic.calibrations.map(work => {
-      "{work.room},{work.date},{time_cells(work.span)}"
-    })),
-    releases: sheet("room,surgeon,date,notified,start,end", clinic.releases.map(notice => {
-      "{notice.room},{notice.surgeon},{notice.date},{notice.notified},{time_cells(notice.span)}"
-    })),
-  }
 }
 
 test "every record of a whole clinic reads back from its files" (seed: u64) {

@@ -1,0 +1,98 @@
+// However its names are typed, a clinic gets the plan that it would with one spelling of each.
+import laser_blocks { Clinic, NoCases, make_plan, plan_as_text, read_clinic }
+import random { Rng }
+import ./csv_files { as_files }
+import ./model { is_in_months }
+import ./plan
+import ./random_clinic { Question, question_to_plan }
+
+// These stand in for the generated clinics' names. They're close, but no two are the same.
+table lookalike(name: Str) -> Str {
+  "Excimer" => "Klinik 1"
+  "YAG"     => "Klinik1"
+  "Amin"    => "Dr A Çelik"
+  "Bell"    => "DrA Çelik"
+  "Cho"     => "Dr A Celik"
+  else      => "Dr A Çelík"
+}
+
+const spaces = " \t\u{a0}\u{1680}\u{2003}\u{2009}\u{202f}\u{205f}\u{3000}"
+
+// A soft hyphen, zero-width characters and direction marks
+const marks = "\u{ad}\u{34f}\u{200b}\u{200c}\u{200d}\u{2060}\u{fe0f}\u{feff}\u{61c}\u{200e}\u{200f}\u{202a}\u{202c}\u{2066}"
+
+fn one_of(edit rng: Rng, characters: Str) -> Text {
+  "{rng.choice(characters.char_list()) else panic("there's a choice")}"
+}
+
+fn misspelled(edit rng: Rng, name: Str) -> Text {
+  var typed = ""
+  for character in name.chars {
+    while typed != "" and rng.chance(0.1) { typed += one_of(edit rng, marks) }
+    match character {
+      ' ' => {
+        typed += one_of(edit rng, spaces)
+        while rng.chance(0.3) { typed += one_of(edit rng, spaces + marks) }
+      }
+      'Ç' => typed += if rng.chance(0.5) { one_of(edit rng, "Çç") } else { "C\u{200d}\u{327}" }
+      else => typed += one_of(edit rng, "{character}{character.lower_ascii()}")
+    }
+  }
+
+  typed
+}
+
+// Changes every name. It takes them in the order that decides which spelling is printed.
+fn renamed(question: Question, rename: fn(Str) -> Text) -> Clinic {
+  var clinic = question.clinic
+  for edit opening in clinic.openings { opening.room = rename(opening.room) }
+  for edit block in clinic.blocks {
+    (block.room, block.surgeon) = (rename(block.room), rename(block.surgeon))
+  }
+
+  for is_asked in [true, false] {
+    for edit visit in clinic.visits {
+      if is_in_months(visit.date, question.through, question.policy.months) != is_asked { continue }
+      visit.room = rename(visit.room)
+      if visit.surgeon is some(name) { visit.surgeon = rename(name) }
+    }
+  }
+
+  for edit calibration in clinic.calibrations { calibration.room = rename(calibration.room) }
+  for edit release in clinic.releases {
+    (release.room, release.surgeon) = (rename(release.room), rename(release.surgeon))
+  }
+
+  clinic
+}
+
+// `typed` spells each name afresh in every record, and `meant` keeps to its first spelling.
+data Retyped { typed: Clinic, meant: Clinic }
+
+fn retyped(edit rng: Rng, question: Question) -> Retyped {
+  var firsts = Map<Text, Text>()
+  typed = renamed(question, name => {
+    spelling = misspelled(edit rng, lookalike(name))
+    if not firsts.has(name) { firsts[name] = spelling }
+    spelling
+  })
+
+  Retyped { typed, meant: renamed(question, name => firsts[name]) }
+}
+
+// plan.make_plan compares names exactly, so it says what's right without matching any.
+fn expect_plan_as_meant(typed: Clinic, meant: Clinic, question: Question) {
+  expected = plan.make_plan(meant, question.through, question.policy) catch NoCases(_) { return }
+  actual = make_plan(typed, question.through, question.policy)
+  expect plan_as_text(actual) == plan_as_text(expected)
+  expect actual == expected
+}
+
+test "a name is one surgeon or room however each file types it, and close names aren't" (
+  seed: u64,
+) {
+  question = question_to_plan(seed)
+  var rng = random.new(seed)
+  Retyped { typed, meant } = retyped(edit rng, question)
+  expect_plan_as_meant(read_clinic(as_files(typed)), meant, question)
+}
