@@ -30,6 +30,8 @@
     them on a coming date.
 14. A changeover of 0, which is the default, refuses no step and names nobody.
 15. Every line after the header that isn't blank is read as one record, or the file is refused.
+16. Names that differ only in case, in invisible characters, or in the kind or number of spaces between
+    their words are one surgeon or one room.
 
 ## Other rules that a user would notice
 - An unnamed case goes to the block it overlaps most, even in released time.
@@ -71,8 +73,9 @@
   of the block rows.
 - In the files, spaces of any kind around a heading or a cell are ignored, and so are zero-width
   characters and direction marks there.
-- Names that differ only in case are the same, and the first spelling is printed. For a guest, that's
-  the first among the rows of cases.csv that are dated within the months asked for.
+- A name's first spelling is printed. For a guest, that's the first among the rows of cases.csv that are
+  dated within the months asked for.
+- A cell of nothing but spaces and invisible characters is blank.
 - A step that would cross midnight isn't needed, and isn't cut short to fit.
 - A session that counts but has no list still takes its place in the lookback.
 - Releases and calibration on coming dates change nothing in the plan.

@@ -2,6 +2,7 @@
 import laser_blocks { Clinic, NoCases, make_plan, plan_as_text, read_clinic }
 import random { Rng }
 import ./csv_files { as_files }
+import ./helpers { yag_files }
 import ./model { is_in_months }
 import ./plan
 import ./random_clinic { Question, question_to_plan }
@@ -80,6 +81,18 @@ fn retyped(edit rng: Rng, question: Question) -> Retyped {
   Retyped { typed, meant: renamed(question, name => firsts[name]) }
 }
 
+// A file has no way to count alternate weeks from any date but `from`.
+fn question_for_files(seed: u64) -> Question {
+  var question = question_to_plan(seed)
+  for edit block in question.clinic.blocks {
+    if block.when.weeks is :alternate(_) and block.when.first is some(first) {
+      block.when.weeks = :alternate(first)
+    }
+  }
+
+  question
+}
+
 // plan.make_plan compares names exactly, so it says what's right without matching any.
 fn expect_plan_as_meant(typed: Clinic, meant: Clinic, question: Question) {
   expected = plan.make_plan(meant, question.through, question.policy) catch NoCases(_) { return }
@@ -91,8 +104,15 @@ fn expect_plan_as_meant(typed: Clinic, meant: Clinic, question: Question) {
 test "a name is one surgeon or room however each file types it, and close names aren't" (
   seed: u64,
 ) {
-  question = question_to_plan(seed)
+  question = question_for_files(seed)
   var rng = random.new(seed)
   Retyped { typed, meant } = retyped(edit rng, question)
   expect_plan_as_meant(read_clinic(as_files(typed)), meant, question)
+}
+
+test "a surgeon's cell that holds only what can't be seen names nobody" {
+  mark = each(marks.char_list())
+  var files = yag_files()
+  files.cases += "YAG,2026-10-05,08:00,09:00,{mark} {mark}\n"
+  expect read_clinic(files).visits[0].surgeon is none
 }

@@ -1,6 +1,6 @@
 // Reads a clinic's records from the text of its CSV files. README.md lists their columns.
-import unicode
 import ./clinic { Block, Calibration, Clinic, Opening, Release, Visit }
+import ./names { Spellings }
 import ./sheet { read_rows }
 import ./span { whole_day }
 
@@ -13,15 +13,8 @@ pub data Files {
   releases: Text,
 }
 
-// Gives each name its first spelling, so that "dr amin" isn't a second surgeon beside "Dr Amin".
-type Spellings { by_key: Map<Text, Text> = Map() }
-
-fn Spellings.usual(edit self, name: Str) -> Text {
-  @by_key.get_or_insert(unicode.name_key(name), name)
-}
-
 pub fn read_clinic(files: Files) -> Clinic {
-  var rooms = Spellings {}, surgeons = Spellings {}
+  var rooms = Spellings(), surgeons = Spellings()
 
   opening_columns = ["room", "weekday", "weeks", "start", "end", "from", "until"]
   openings = read_rows("rooms.csv", files.rooms, opening_columns, row => Opening {

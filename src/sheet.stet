@@ -2,6 +2,7 @@
 import csv
 import time { Date }
 import unicode
+import ./names
 import ./recurrence { Recurrence, WeekOfMonth, Weekday, Weeks }
 import ./span { Minute, Span, parse_time }
 
@@ -41,7 +42,7 @@ pub fn read_rows<T: Owned>(
       fail row.bad("a row has a different number of cells than the header")
     }
 
-    if not row.reader.row.all(cell => trimmed(cell).is_empty()) { items.push(read(row)) }
+    if not row.reader.row.all(cell => names.is_blank(cell)) { items.push(read(row)) }
   }
 
   items
@@ -93,7 +94,7 @@ fn Row.cell(self, column: Str) -> Str {
   if @positions[column] is some(at) { trimmed(@reader.row[at]) } else { "" }
 }
 
-pub fn Row.is_blank(self, column: Str) -> Bool { @cell(column).is_empty() }
+pub fn Row.is_blank(self, column: Str) -> Bool { names.is_blank(@cell(column)) }
 
 pub fn Row.name(self, column: Str) -> Str {
   if @is_blank(column) { fail @bad("{column} is blank") }

@@ -1,0 +1,36 @@
+// Decides when two spellings name the same surgeon, or the same room.
+import unicode
+
+// Two names are the same exactly when their keys are.
+fn key_of(name: Str) -> Text {
+  var visible = ""
+  for character in name.chars {
+    if not is_invisible(character) { visible.push_char(character) }
+  }
+
+  unicode.name_key(unicode.words(visible).join(" "))
+}
+
+// These are the zero-width characters, the direction marks and the soft hyphen.
+fn is_invisible(character: Char) -> Bool {
+  unicode.category(character) is :format or unicode.is_default_ignorable(character)
+}
+
+pub fn is_blank(text: Str) -> Bool {
+  text.chars.all(character => character.is_space() or is_invisible(character))
+}
+
+// Gives each name its first spelling, so that "dr amin" isn't a second surgeon beside "Dr Amin".
+pub type Spellings {
+  by_key: Map<Text, Text>,
+  by_spelling: Map<Text, Text>,  // a log repeats a few spellings, and keys are slow to make
+}
+
+pub fn Spellings.new() -> Spellings { Spellings { by_key: Map(), by_spelling: Map() } }
+
+pub fn Spellings.usual(edit self, name: Str) -> Text {
+  if @by_spelling.get(name) is some(known) { return known }
+  first: Text = @by_key.get_or_insert(key_of(name), name)
+  @by_spelling[name] = first
+  first
+}
