@@ -1,6 +1,7 @@
 // However its names are typed, a clinic gets the plan that it would with one spelling of each.
 import laser_blocks { Clinic, NoCases, make_plan, plan_as_text, read_clinic }
 import random { Rng }
+import unicode
 import ./csv_files { as_files }
 import ./helpers { yag_files }
 import ./model { is_in_months }
@@ -35,6 +36,8 @@ fn misspelled(edit rng: Rng, name: Str) -> Text {
         typed += one_of(edit rng, spaces)
         while rng.chance(0.3) { typed += one_of(edit rng, spaces + marks) }
       }
+      'i' => typed += if rng.chance(0.8) { one_of(edit rng, "iIıİ") } else { "I\u{307}" }
+      'í' => typed += if rng.chance(0.5) { one_of(edit rng, "íÍ") } else { "ı\u{301}" }
       'Ç' => typed += if rng.chance(0.5) { one_of(edit rng, "Çç") } else { "C\u{200d}\u{327}" }
       else => typed += one_of(edit rng, "{character}{character.lower_ascii()}")
     }
@@ -115,4 +118,26 @@ test "a surgeon's cell that holds only what can't be seen names nobody" {
   var files = yag_files()
   files.cases += "YAG,2026-10-05,08:00,09:00,{mark} {mark}\n"
   expect read_clinic(files).visits[0].surgeon is none
+}
+
+test "in every alphabet, a letter matches its capital and its small form" {
+  for code in 0..0x2_0000 {
+    letter = "{Char.of(u32(code)) else continue}"
+    for other in [unicode.upper(letter), unicode.lower(letter)] {
+      if other != letter { expect key_of(other) == key_of(letter) }
+    }
+  }
+}
+
+test "the four forms of i are one letter under any accent, and every other accent counts" {
+  for code in 0x300..0x370 {
+    accent = "{Char.of(u32(code)) else panic("it's a combining accent")}"
+    if marks.contains(accent) { continue }
+    for form in "iIıİ".chars {
+      expect key_of("{form}{accent}") == key_of("i{accent}")
+      expect (key_of("{form}{accent}") == key_of("i")) == (accent == "\u{307}")
+    }
+
+    expect key_of("iz{accent}") != key_of("iz")
+  }
 }
