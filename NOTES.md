@@ -30,8 +30,8 @@
     them on a coming date.
 14. A changeover of 0, which is the default, refuses no step and names nobody.
 15. Every line after the header that isn't blank is read as one record, or the file is refused.
-16. Names that differ only in case, in invisible characters, or in the kind or number of spaces between
-    their words are one surgeon or one room.
+16. Names that differ only in case, in invisible characters, in the kind or number of spaces between their
+    words, or in which of i, I, ı and İ they have, are one surgeon or one room.
 
 ## Other rules that a user would notice
 - An unnamed case goes to the block it overlaps most, even in released time.

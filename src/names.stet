@@ -1,6 +1,8 @@
 // Decides when two spellings name the same surgeon, or the same room.
 import unicode
 
+const dot_above: Char = '\u{307}'
+
 // Two names are the same exactly when their keys are.
 fn key_of(name: Str) -> Text {
   var visible = ""
@@ -8,7 +10,19 @@ fn key_of(name: Str) -> Text {
     if not is_invisible(character) { visible.push_char(character) }
   }
 
-  unicode.name_key(unicode.words(visible).join(" "))
+  with_plain_i(unicode.name_key(unicode.words(visible).join(" ")))
+}
+
+// Turkish pairs i with İ and ı with I, so the four count as one letter. In lower case, İ is an i
+// with a second dot, which may come after other accents.
+fn with_plain_i(lower: Str) -> Text {
+  var plain = "", is_on_i = false
+  for character in unicode.nfd(lower.replace("ı", "i")).chars {
+    if unicode.category(character) is not :nonspacing_mark { is_on_i = character == 'i' }
+    if not (is_on_i and character == dot_above) { plain.push_char(character) }
+  }
+
+  plain
 }
 
 // These are the zero-width characters, the direction marks and the soft hyphen.
