@@ -1,5 +1,6 @@
 // Chooses the name that a report gives each guest, who is a surgeon with no block.
 import ./clinic { Block, Clinic, Visit }
+import ./names { key_of }
 import ./report { Period }
 
 spec fn holds_a_block(surgeon: Str, blocks: [Block]) -> Bool {
@@ -23,13 +24,18 @@ pub fn respelled(take clinic: Clinic, asked: Period) -> Clinic {
   claim result.visits.size == logged.size
     and every at, was in logged { is_same_case(result.visits[at], was, result.blocks) }
 
+  // No case passes to another surgeon.
+  claim every at, was in logged {
+    result.visits[at].surgeon.map(name => key_of(name)) == was.surgeon.map(name => key_of(name))
+  }
+
   // A caller may have given a guest a block since the files were read.
-  var names = Map.of(clinic.blocks, block => (block.surgeon, block.surgeon))
+  var usual = Map.of(clinic.blocks, block => (block.surgeon, block.surgeon))
   for edit visit in clinic.visits {
-    invariant every block in clinic.blocks { names.get(block.surgeon) == block.surgeon }
+    invariant every block in clinic.blocks { usual.get(block.surgeon) == block.surgeon }
 
     if asked.has(visit.date) and visit.surgeon is some(name) {
-      visit.surgeon = names.get_or_insert(name, visit.spelling else name)
+      visit.surgeon = usual.get_or_insert(name, visit.spelling else name)
     }
   }
 

@@ -4,7 +4,7 @@ import unicode
 const dot_above: Char = '\u{307}'
 
 // Two names are the same exactly when their keys are.
-fn key_of(name: Str) -> Text {
+pub fn key_of(name: Str) -> Text {
   var visible = ""
   for character in name.chars {
     if not is_invisible(character) { visible.push_char(character) }

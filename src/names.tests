@@ -1,5 +1,5 @@
 // However its names are typed, a clinic gets the plan that it would with one spelling of each.
-import laser_blocks { Clinic, NoCases, make_plan, plan_as_text, read_clinic }
+import laser_blocks { Clinic, NoCases, analyze, make_plan, plan_as_text, read_clinic }
 import random { Rng }
 import unicode
 import ./csv_files { as_files }
@@ -15,7 +15,8 @@ table lookalike(name: Str) -> Str {
   "Amin"    => "Dr A Çelik"
   "Bell"    => "DrA Çelik"
   "Cho"     => "Dr A Celik"
-  else      => "Dr A Çelík"
+  "Diaz"    => "Dr A Çelík"
+  else      => "Guest 1"
 }
 
 const spaces = " \t\u{a0}\u{1680}\u{2003}\u{2009}\u{202f}\u{205f}\u{3000}"
@@ -70,18 +71,22 @@ fn renamed(question: Question, rename: fn(Str) -> Text) -> Clinic {
   clinic
 }
 
-// `typed` spells each name afresh in every record, and `meant` keeps to its first spelling.
-data Retyped { typed: Clinic, meant: Clinic }
+// Spells each name afresh in every record.
+fn retyped(edit rng: Rng, question: Question) -> Clinic {
+  renamed(question, name => misspelled(edit rng, lookalike(name)))
+}
 
-fn retyped(edit rng: Rng, question: Question) -> Retyped {
-  var firsts = Map<Text, Text>()
-  typed = renamed(question, name => {
-    spelling = misspelled(edit rng, lookalike(name))
-    if not firsts.has(name) { firsts[name] = spelling }
+// `typed` has the question's records. This gives each name the first spelling that it has there.
+fn as_meant(typed: Clinic, question: Question) -> Clinic {
+  var spellings = Deque<Text>(), firsts = Map<Text, Text>()
+  _ = renamed(Question { ..question, clinic: typed }, spelling => {
+    spellings.push_back(spelling)
     spelling
   })
 
-  Retyped { typed, meant: renamed(question, name => firsts[name]) }
+  renamed(question, name => {
+    firsts.get_or_insert(name, spellings.pop_front() else panic("the records are the same"))
+  })
 }
 
 // A file has no way to count alternate weeks from any date but `from`.
@@ -102,6 +107,7 @@ fn expect_plan_as_meant(typed: Clinic, meant: Clinic, question: Question) {
   actual = make_plan(typed, question.through, question.policy)
   expect plan_as_text(actual) == plan_as_text(expected)
   expect actual == expected
+  expect analyze(typed, question.through, question.policy) == expected.report
 }
 
 test "a name is one surgeon or room however each file types it, and close names aren't" (
@@ -109,8 +115,33 @@ test "a name is one surgeon or room however each file types it, and close names 
 ) {
   question = question_for_files(seed)
   var rng = random.new(seed)
-  Retyped { typed, meant } = retyped(edit rng, question)
-  expect_plan_as_meant(read_clinic(as_files(typed)), meant, question)
+  typed = retyped(edit rng, question)
+  expect_plan_as_meant(read_clinic(as_files(typed)), as_meant(typed, question), question)
+}
+
+test "a case goes to the surgeon that a caller gives it after reading, however that's typed" (
+  seed: u64,
+) {
+  var question = question_for_files(seed), rng = random.new(seed)
+  var typed = retyped(edit rng, question)
+  var edited = read_clinic(as_files(typed))
+  for at in 0..edited.visits.size {
+    if rng.chance(0.7) { continue }
+    surgeon: Text? = rng.choice<Text>(["Amin", "Diaz", "Evans"])
+    spelling = surgeon.map(name => misspelled(edit rng, lookalike(name)))
+    question.clinic.visits[at].surgeon = surgeon
+    typed.visits[at].surgeon = spelling
+    edited.visits[at].surgeon = spelling
+  }
+
+  expect_plan_as_meant(edited, as_meant(typed, question), question)
+}
+
+test "names are matched in a clinic that a caller builds, as they are in files" (seed: u64) {
+  question = question_to_plan(seed)
+  var rng = random.new(seed)
+  typed = retyped(edit rng, question)
+  expect_plan_as_meant(typed, as_meant(typed, question), question)
 }
 
 test "a surgeon's cell that holds only what can't be seen names nobody" {
