@@ -32,6 +32,7 @@
 15. Every line after the header that isn't blank is read as one record, or the file is refused.
 16. Names that differ only in case, in invisible characters, in the kind or number of spaces between their
     words, or in which of i, I, ı and İ they have, are one surgeon or one room.
+17. Every case is reported under the surgeon that it has when I ask for the report or the plan.
 
 ## Other rules that a user would notice
 - An unnamed case goes to the block it overlaps most, even in released time.

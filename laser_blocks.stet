@@ -5,12 +5,12 @@ import time { Date }
 import ./src/block_use
 import ./src/clinic as clinics
 import ./src/day
-import ./src/guests
 import ./src/layout
 import ./src/plan
 import ./src/records
 import ./src/recurrence
 import ./src/report
+import ./src/respelling
 import ./src/room_use
 import ./src/sheet
 import ./src/span
@@ -24,7 +24,7 @@ pub fn read_clinic(files: Files) -> Clinic fails BadLine { records.read_clinic(f
 pub fn analyze(take clinic: Clinic, through: Date, policy: Policy = Policy {}) -> Report
     fails BadRecord | NoCases {
   asked = report.months_asked_for(through, policy.months)
-  report.analyze(guests.respelled(clinic, asked), through, policy)
+  report.analyze(respelling.respelled(clinic, asked), through, policy)
 }
 
 // Lays a report out as the command prints it.
@@ -34,7 +34,7 @@ pub fn as_text(findings: Report) -> Text { layout.as_text(findings) }
 pub fn make_plan(take clinic: Clinic, through: Date, policy: Policy = Policy {}) -> Plan
     fails BadRecord | NoCases {
   asked = report.months_asked_for(through, policy.months)
-  plan.make_plan(guests.respelled(clinic, asked), through, policy)
+  plan.make_plan(respelling.respelled(clinic, asked), through, policy)
 }
 
 // Lays out a plan's report and then the plan, as the command does with --plan.

@@ -13,20 +13,15 @@ pub data Opening { room: Text, when: Recurrence, span: Span }
 pub data Block { surgeon: Text, room: Text, when: Recurrence, span: Span }
 
 // One patient's time in a room. Nothing here says who the patient was.
-pub data Visit {
-  room: Text,
-  date: Date,
-  span: Span,
-  surgeon: Text? = none,
-  spelling: Text? = none,  // how this row wrote a guest's name, if not as `surgeon` has it
-}
+pub data Visit { room: Text, date: Date, span: Span, surgeon: Text? = none }
 
 pub data Calibration { room: Text, date: Date, span: Span }
 
 // Gives back whatever block time the surgeon has within `span`.
 pub data Release { surgeon: Text, room: Text, date: Date, span: Span, notified: Date }
 
-// The lists may be in any order. Names are compared exactly.
+// The lists may be in any order. Names are compared exactly from here on, so the library's
+// `analyze` and `make_plan` first give each one a single spelling.
 pub data Clinic {
   openings: List<Opening> = [],
   blocks: List<Block> = [],

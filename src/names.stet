@@ -39,12 +39,32 @@ pub type Spellings {
   by_key: Map<Text, Text>,
   by_spelling: Map<Text, Text>,  // a log repeats a few spellings, and keys are slow to make
 }
+  claim every key, first in @by_key { key_of(first) == key }
+  claim every spelling, first in @by_spelling { @by_key.get(key_of(spelling)) == first }
 
 pub fn Spellings.new() -> Spellings { Spellings { by_key: Map(), by_spelling: Map() } }
 
+pub spec fn Spellings.is_usual(self, name: Str) -> Bool { @by_key.get(key_of(name)) == name }
+
+pub spec fn Spellings.agrees_with(self, name: Str) -> Bool {
+  @is_usual(name) or not @by_key.has(key_of(name))
+}
+
 pub fn Spellings.usual(edit self, name: Str) -> Text {
+  claim key_of(result) == key_of(name) and @is_usual(result)
+  claim every other: Text {
+    if (old self).is_usual(other) { @is_usual(other) }
+  }
+
   if @by_spelling.get(name) is some(known) { return known }
   first: Text = @by_key.get_or_insert(key_of(name), name)
   @by_spelling[name] = first
   first
+}
+
+// This is `usual` for a record that has no say in the spelling. A new name is left as it is.
+pub fn Spellings.usual_if_known(self, name: Str) -> Text {
+  claim key_of(result) == key_of(name) and @agrees_with(result)
+
+  @by_spelling.get(name) else @by_key.get(key_of(name)) else name
 }

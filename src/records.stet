@@ -46,10 +46,11 @@ pub fn read_clinic(files: Files) -> Clinic {
       }
 
       if row.is_blank("surgeon") { return visit }
+
+      // A guest's name stays as it's written, until it's known which months are asked for.
       written = row.name("surgeon")
       name = surgeons.usual(written)
-      if written != name and not holders.has(name) { visit.spelling = written }
-      visit.surgeon = name
+      visit.surgeon = if holders.has(name) { name } else { written }
       visit
     },
     optional: ["surgeon"],
