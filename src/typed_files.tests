@@ -224,3 +224,40 @@ test "another accent or a missing space makes a guest, who has their first spell
     """
   expect_report(files, "--months 1", expected)
 }
+
+test "spaces around a quoted cell or heading, or alone on a line, are ignored" with scenarios {
+  var files = room_x()
+  files.blocks = yag_files().blocks + "\"Amin, R\" , \"X\",Mon,,08:00,12:00,,\n \n"
+  files.cases = "room, \"date\" ,entry,exit,surgeon,note\n"
+  files.cases += "X,2026-12-07,08:00,10:00,\t\"Amin, R\", \"pad 2\"\", left\" \n\t \n"
+  files.cases += "X,2026-12-07,10:10,11:00, \"Amin, R\" ,\n"
+  expected = """
+    Laser room block use, 2026-12-07 to 2026-12-07
+
+    Scores
+    Surgeon  2026-12  Overall
+    Amin, R    75.0%    75.0%
+
+    Surgeons' minutes
+    Surgeon  Allocated  Used  Turnover  Unused  Released  Calibration  Spillover
+    Amin, R        240   170        10      60         0            0          0
+
+    Rooms' minutes (calibration is part of idle)
+    Room  Open  In block  Spillover  Turnover  Idle  (Calibration)  After hours
+    X      600       170          0        10   420              0            0
+
+    Recommendations
+    Surgeon  Room  Block            Advice
+    Amin, R  X     Mon 08:00-12:00  too few sessions to judge (1)
+    """
+  expect_report(files, "--months 1", expected)
+}
+
+test "a quote that opens after a space has to close on its line too" with scenarios {
+  var files = room_x()
+  files.cases = "room,date,entry,exit,surgeon,note\n \n"
+  files.cases += "X,2026-12-07,08:00,12:00,Amin, \"late start\n"
+  files.cases += "X,2026-12-14,08:00,12:00,Amin,\n"
+  files.cases += "X,2026-12-21,08:00,12:00,Amin,pad 2\" \n"
+  expect_open_quote(files, "cases.csv, line 3")
+}
