@@ -238,7 +238,7 @@ test "a missing column is reported on the header's line" {
     == "cases.csv, line 3: there's no column called entry"
 }
 
-test "every kind of refusal counts the empty lines above it" {
+test "every kind of refusal counts the blank lines above it" {
   (cases, line) = each(
     ("room,date,entry", 1),
     ("room,date,entry,exit,exit", 1),
@@ -247,7 +247,7 @@ test "every kind of refusal counts the empty lines above it" {
     ("room,date,entry,exit\n\nExcimer,today,08:30,11:00", 3),
   )
   above = each(0..3)
-  expect problem(with_cases("\n".repeat(above) + cases))
+  expect problem(with_cases(each("\n", " \n", "\t \r\n").repeat(above) + cases))
     .starts_with("cases.csv, line {line + above}: ")
 }
 
@@ -274,4 +274,26 @@ test "a quoted cell that runs past its line is refused there, in any file, colum
 
   text = rows.map(row => row.join(",")).join(if rng.chance(0.5) { "\n" } else { "\r\n" })
   expect problem(files) == "{name}.csv, line {opens + 1}: a quote isn't closed"
+}
+
+fn spaces_and_tabs(edit rng: Rng) -> Text {
+  List.filled_by(rng.below(3), _ => if rng.chance(0.5) { " " } else { "\t" }).join("")
+}
+
+test "spaces and tabs around quoted cells, or on lines of their own, change no record" (seed: u64) {
+  clinic = random_question(seed).clinic
+  var rng = random.new(seed)
+  padded = rewritten(as_files(clinic), rows => {
+    var lines = List<List<Text>>()
+    for row in rows {
+      while rng.chance(0.2) { lines.push([spaces_and_tabs(edit rng)]) }
+      lines.push((row + ["pad 2\"\", left"]).map(cell => {
+        "{spaces_and_tabs(edit rng)}\"{cell}\"{spaces_and_tabs(edit rng)}"
+      }))
+    }
+
+    lines + [[spaces_and_tabs(edit rng)]]
+  })
+
+  expect read_clinic(padded) == clinic
 }

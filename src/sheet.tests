@@ -8,7 +8,9 @@ table Note | text: Str           | is_valid: Bool {
   plain    | "late start"        | true
   comma    | `"late, again"`     | true
   doubled  | `"pad 2"", left"`   | true
+  padded   | "\t \"late\" "      | true
   opening  | `"late start`       | false
+  spaced   | ` "late start`      | false
   closing  | `pad 2"`            | false
   ditto    | `"`                 | false
   unclosed | `"pad 2""`          | false
