@@ -73,7 +73,7 @@
 - A surgeon's advice is in order of room, as the opening hours first list the rooms, and then in the order
   of the block rows.
 - In the files, spaces of any kind around a heading or a cell are ignored, and so are zero-width
-  characters and direction marks there.
+  characters and direction marks there. Outside a cell's quotes, only plain spaces and tabs are.
 - A name's first spelling is printed. For a guest, that's the first among the rows of cases.csv that are
   dated within the months asked for.
 - A cell of nothing but spaces and invisible characters is blank.

@@ -33,7 +33,11 @@ pub fn read_rows<T: Owned>(
 ) -> List<T> {
   // csv.named_line_reader would refuse a repeated heading even among the ignored columns. The
   // text is already in memory, so a row may be as long as all of it.
-  reader = csv.line_reader_with(csv.Options { max_row_bytes: Size.largest() })
+  reader = csv.line_reader_with(csv.Options {
+    leniency: csv.Leniency { trim_around_quotes: true },
+    max_row_bytes: Size.largest(),
+  })
+
   var row = Row { file, lines: text.lines(), reader }, items = List<T>()
   row.read_header(columns, optional)
   width = row.reader.row.size
@@ -54,7 +58,7 @@ fn Row.next(edit self) -> Bool {
   while @lines_read < @lines.size {
     text = @lines[@lines_read]
     @lines_read += 1
-    if text.is_empty() { continue }
+    if text.bytes.all(byte => byte is ' ' | '\t') { continue }
     @line = @lines_read
     match @reader.add_line(text) {
       :invalid(kind) => fail @bad("{kind.message()}")
