@@ -1,12 +1,7 @@
 # Notes
 
 ## Open questions about the spec
-- **Should a changeover ever take time that a block already holds?** The changeover ticket ends a block
-  sooner, by as many steps as leave N minutes. That can cut into the hours that its advice leaves, which
-  rules 4 and 11 forbid, and the ticket doesn't name them. So they win: an end gives up only steps that it
-  would have gained. With Amin at 08:00-12:00, Bell from 12:00 and `--changeover 15`, Amin still ends at
-  12:00, not 11:45, and the plan doesn't point out the missing changeover. If blocks should be cut, those
-  two rules have to change.
+None.
 
 ## Rules that must always hold
 1. Giving time back with enough notice never lowers my score, with the same cases.
@@ -83,6 +78,7 @@
 - "Stopped by" names a block's own surgeon if another of their blocks is in the way. Hours that only
   touch a refused step, and share no minute with it, don't meet it, though another surgeon's are named if
   they're beyond it and a changeover is set.
+- A changeover never takes time that a block's advice leaves. An end gives up only steps that it would have gained.
 - A changeover is measured only in the direction that an edge grows, so a block may grow away from a
   colleague who is too close. A surgeon's own block in between doesn't excuse it.
 - No changeover is needed across midnight, since the two blocks don't share a date.
