@@ -46,6 +46,7 @@ pub fn Spellings.new() -> Spellings { Spellings { by_key: Map(), by_spelling: Ma
 
 pub spec fn Spellings.is_usual(self, name: Str) -> Bool { @by_key.get(key_of(name)) == name }
 
+// The name isn't a second spelling of one that's known.
 pub spec fn Spellings.agrees_with(self, name: Str) -> Bool {
   @is_usual(name) or not @by_key.has(key_of(name))
 }
