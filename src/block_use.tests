@@ -1,4 +1,4 @@
-import ./helpers { case, during, open_day, session }
+import ./test_support/helpers { case, during, open_day, session }
 
 fn notice(surgeon: Str, span: Str, days_ahead: Int) -> Notice {
   Notice { surgeon, span: during(span), days_ahead }

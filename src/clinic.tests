@@ -1,4 +1,4 @@
-import ./helpers { case, during, monday_clinic, on, release, session, visit }
+import ./test_support/helpers { case, during, monday_clinic, on, release, session, visit }
 
 fn room_of(clinic: Clinic) -> Room { clinic.rooms()[0] }
 

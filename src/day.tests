@@ -1,5 +1,5 @@
-import ./helpers { case, during, open_day, session }
 import ./span { minutes_per_day }
+import ./test_support/helpers { case, during, open_day, session }
 
 fn two_blocks(cases: [Case]) -> RoomDay {
   open_day([session("Bell", "12:00-16:00"), session("Amin", "08:00-12:00")], cases)

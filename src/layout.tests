@@ -1,8 +1,8 @@
 import time { Date }
 import ./clinic { Block }
-import ./helpers { during, monday_clinic, on, yag_files }
 import ./records { read_clinic }
 import ./report { Period, analyze }
+import ./test_support/helpers { during, monday_clinic, on, yag_files }
 
 test "two alternate-week blocks with the same hours each show their from date, as given" {
   var files = yag_files()

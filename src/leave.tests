@@ -1,9 +1,9 @@
 // Which sessions are passed over for advice, from the CSV files to the printed report. Bell holds
 // Mondays from 12:00 to 16:00.
-import ./helpers { monday_files, on }
 import ./layout
 import ./records { Files, read_clinic }
 import ./report { Policy, analyze }
+import ./test_support/helpers { monday_files, on }
 import ./trims { Count, TrimRule }
 
 fn bell_files() -> Files {

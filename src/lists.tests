@@ -1,4 +1,4 @@
-import ./helpers { case, open_day, session }
+import ./test_support/helpers { case, open_day, session }
 
 // Returns each session's reach, with a gap of 20 minutes.
 fn reached(sessions: [Session], cases: [Case]) -> List<Text> {

@@ -1,6 +1,6 @@
 // These tests run the real main on a simulated machine.
 import server/scenarios { CommandResult, run_command, write_file }
-import ./helpers { monday_files, on }
+import ./test_support/helpers { monday_files, on }
 
 fn with_clinic(scene: fn()) {
   clinic = monday_files()

@@ -2,11 +2,11 @@
 import laser_blocks { Clinic, NoCases, analyze, make_plan, plan_as_text, read_clinic }
 import random { Rng }
 import unicode
-import ./csv_files { as_files }
-import ./helpers { yag_files }
-import ./model { is_in_months }
 import ./plan
-import ./random_clinic { Question, question_to_plan }
+import ./test_support/csv_files { as_files }
+import ./test_support/helpers { yag_files }
+import ./test_support/model { is_in_months }
+import ./test_support/random_clinic { Question, question_to_plan }
 
 // These stand in for the generated clinics' names. They're close, but no two are the same.
 table lookalike(name: Str) -> Str {

@@ -1,4 +1,4 @@
-import ./helpers { during }
+import ./test_support/helpers { during }
 
 // Two sessions have to agree, in steps of 15 minutes. A blank reach is a session with no list.
 fn needs(block: Str, kept: Str, reaches: [Str]) -> Text {

@@ -3,7 +3,7 @@
 import laser_blocks {
   BadLine, BadRecord, Files, NoCases, Policy, TrimRule, analyze, as_text, read_clinic,
 }
-import ./helpers { on, yag_files }
+import ./test_support/helpers { on, yag_files }
 
 fn with_cases(rows: [Text]) -> Files {
   var files = yag_files()

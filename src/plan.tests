@@ -1,5 +1,5 @@
 import ./clinic { Calibration }
-import ./helpers { during, monday_clinic, on, release, visit }
+import ./test_support/helpers { during, monday_clinic, on, release, visit }
 import ./timetable { Obstacles }
 import ./trims { TrimRule }
 

@@ -1,8 +1,8 @@
 // The owner's examples of --plan, through the real main.
 import server/scenarios { CommandResult, run_command }
-import ./helpers { yag_files }
 import ./main
 import ./records { Files }
+import ./test_support/helpers { yag_files }
 
 fn just_headers() -> Files {
   Files { ..yag_files(), rooms: "room,weekday,weeks,start,end,from,until\n" }

@@ -1,6 +1,6 @@
 // A caller of the library changes whose case it is, between reading the files and the report.
 import laser_blocks { Clinic, analyze, make_plan, read_clinic }
-import ./helpers { on, yag_files }
+import ./test_support/helpers { on, yag_files }
 
 fn read_cases(rows: Str) -> Clinic {
   var files = yag_files()

@@ -1,11 +1,11 @@
 import csv
 import laser_blocks
 import random { Rng }
-import ./csv_files { as_files }
-import ./helpers { during, monday_clinic, monday_files, on, release, visit }
-import ./model { is_in_months }
-import ./random_clinic { Question, random_question }
 import ./recurrence { Recurrence }
+import ./test_support/csv_files { as_files }
+import ./test_support/helpers { during, monday_clinic, monday_files, on, release, visit }
+import ./test_support/model { is_in_months }
+import ./test_support/random_clinic { Question, random_question }
 
 fn with_block(row: Str) -> Files {
   Files { ..monday_files(), blocks: "surgeon,room,weekday,weeks,start,end,from,until\n{row}\n" }

@@ -1,4 +1,4 @@
-import ./helpers { on }
+import ./test_support/helpers { on }
 
 // Returns the days of March 2026, which has five Mondays and four Fridays.
 fn days_in_march(recurrence: Recurrence) -> List<Int> {

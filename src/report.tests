@@ -1,6 +1,6 @@
 import ./clinic { Calibration, Visit }
-import ./helpers { during, monday_clinic, on, release, visit }
 import ./recurrence { Recurrence }
+import ./test_support/helpers { during, monday_clinic, on, release, visit }
 
 // Amin has one case on each Monday from January 5 to the date given.
 fn weekly_cases(span: Str, last: Str) -> List<Visit> {

@@ -1,4 +1,4 @@
-import ./helpers { case, during, open_day, session }
+import ./test_support/helpers { case, during, open_day, session }
 
 test "open minutes go to one category each, and the rest of a late case is after hours" {
   day = open_day(

@@ -2,11 +2,11 @@
 // open 08:00-10:00 on four Mondays, with Amin's block and then Bell's.
 import time { Date }
 import ./clinic { Block, Calibration, Clinic, Opening, Release, Visit }
-import ./helpers { during, on, visit }
-import ./model { expect_as_modeled, shared_minutes }
 import ./recurrence { Recurrence }
 import ./report { Policy, analyze }
 import ./span { Span }
+import ./test_support/helpers { during, on, visit }
+import ./test_support/model { expect_as_modeled, shared_minutes }
 import ./trims { TrimRule }
 
 const mondays = ["2026-02-16", "2026-02-23", "2026-03-02", "2026-03-09"]

@@ -1,6 +1,6 @@
 import ./clinic { Clinic, Opening }
-import ./helpers { during, monday_clinic, on }
 import ./recurrence { Recurrence }
+import ./test_support/helpers { during, monday_clinic, on }
 
 const mondays: List<Date> = [on("2027-01-04"), on("2027-01-11")]
 

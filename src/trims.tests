@@ -1,4 +1,4 @@
-import ./helpers { case, during, open_day, session }
+import ./test_support/helpers { case, during, open_day, session }
 
 // Advises on 08:00-12:00. Each run is a number of sessions, and their empty start and end.
 fn advice(runs: [(Int, Int, Int)], rule: TrimRule = TrimRule {}) -> Advice {

@@ -1,8 +1,8 @@
 // The owner's examples of files that were typed or pasted by hand, through the real main.
 import server/scenarios { CommandResult, run_command }
-import ./helpers { yag_files }
 import ./main
 import ./records { Files }
+import ./test_support/helpers { yag_files }
 
 // Room X is open on Mondays, and Amin has the mornings.
 fn room_x() -> Files {

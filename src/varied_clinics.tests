@@ -1,10 +1,10 @@
 // Generated tests on whole clinics, which random_clinic.tests makes.
 import random
 import time { Date }
-import ./helpers { visit }
-import ./model { expect_as_modeled, is_in_months }
-import ./random_clinic { Mistake, Question, make_mistake, random_question }
 import ./report { Report, analyze }
+import ./test_support/helpers { visit }
+import ./test_support/model { expect_as_modeled, is_in_months }
+import ./test_support/random_clinic { Mistake, Question, make_mistake, random_question }
 
 test "the report matches the model" (seed: u64) {
   Question { clinic, through, policy } = random_question(seed)

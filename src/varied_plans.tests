@@ -1,8 +1,8 @@
 // Generated tests of whole plans, through the library's public functions.
 import laser_blocks { NoCases, Plan, Policy, analyze, as_text, make_plan, plan_as_text }
 import random
-import ./model { expect_plan_as_modeled, is_in_months }
-import ./random_clinic {
+import ./test_support/model { expect_plan_as_modeled, is_in_months }
+import ./test_support/random_clinic {
   Mistake, Question, make_mistake, question_to_plan, question_with_changeover,
 }
 

@@ -2,13 +2,13 @@
 // recurrence. Generated lists would be too sparse to fill weeks of sessions with cases.
 import random { Rng }
 import time { Date }
-import ./clinic { Block, Calibration, Clinic, Opening, Release, Visit }
+import ../clinic { Block, Calibration, Clinic, Opening, Release, Visit }
+import ../recurrence { Recurrence, WeekOfMonth, Weekday, Weeks }
+import ../report { Policy }
+import ../span { Span, whole_day }
+import ../trims { TrimRule }
 import ./helpers { on }
 import ./model { falls_on, shared_minutes }
-import ./recurrence { Recurrence, WeekOfMonth, Weekday, Weeks }
-import ./report { Policy }
-import ./span { Span, whole_day }
-import ./trims { TrimRule }
 
 const rooms: List<Text> = ["Excimer", "YAG"]
 const surgeons: List<Text> = ["Amin", "Bell", "Cho"]

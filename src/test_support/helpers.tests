@@ -1,10 +1,10 @@
 // Short ways for tests to write dates, spans, days and records.
 import time { Date }
-import ./clinic { Block, Clinic, Opening, Release, Visit }
-import ./day { Case, RoomDay, Session }
-import ./records { Files }
-import ./recurrence { Recurrence }
-import ./span { Span, parse_time }
+import ../clinic { Block, Clinic, Opening, Release, Visit }
+import ../day { Case, RoomDay, Session }
+import ../records { Files }
+import ../recurrence { Recurrence }
+import ../span { Span, parse_time }
 
 pub fn on(text: Str) -> Date { Date.parse(text) else panic("not a date") }
 

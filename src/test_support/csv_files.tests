@@ -1,8 +1,8 @@
 // Writes a clinic out as the CSV files that a manager would supply.
-import ./clinic { Clinic }
-import ./records { Files }
-import ./recurrence { Recurrence }
-import ./span { Span }
+import ../clinic { Clinic }
+import ../records { Files }
+import ../recurrence { Recurrence }
+import ../span { Span }
 
 fn time_cells(span: Span) -> Text { "{span}".replace("-", ",") }
 

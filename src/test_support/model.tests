@@ -1,14 +1,14 @@
 // A slow model of the report and the plan. It's written from the README's rules, and shares only
 // types with the code that it checks.
 import time { Date, YearMonth }
-import ./block_use { BlockUse }
-import ./clinic { BadRecord, Block, Clinic, Visit }
-import ./plan { Plan }
-import ./recurrence { Recurrence }
-import ./report { BlockAdvice, NoCases, Period, Policy, SurgeonUse, analyze }
-import ./span { Span }
-import ./timetable { Obstacles, PlannedBlock }
-import ./trims { Advice, TrimRule }
+import ../block_use { BlockUse }
+import ../clinic { BadRecord, Block, Clinic, Visit }
+import ../plan { Plan }
+import ../recurrence { Recurrence }
+import ../report { BlockAdvice, NoCases, Period, Policy, SurgeonUse, analyze }
+import ../span { Span }
+import ../timetable { Obstacles, PlannedBlock }
+import ../trims { Advice, TrimRule }
 
 fn has(span: Span, minute: Int) -> Bool { span.start <= minute and minute < span.end }
 
