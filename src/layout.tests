@@ -2,10 +2,13 @@ import time { Date }
 import ./clinic { Block }
 import ./records { read_clinic }
 import ./report { Period, analyze }
-import ./test_support/helpers { during, monday_clinic, on, yag_files }
+import ./test_support/csv_files { files_with }
+import ./test_support/helpers { during, monday_clinic, on }
+
+const yag_mornings = "YAG,Mon,,08:00,12:00,,"
 
 test "two alternate-week blocks with the same hours each show their from date, as given" {
-  var files = yag_files()
+  var files = files_with(rooms: yag_mornings)
   files.blocks += "Amin,YAG,Mon,alternate,08:00,12:00,2026-10-12,\n"
   files.blocks += "Amin,YAG,Mon,alternate,08:00,12:00,2026-10-01,\n"
   for day in ["10-05", "10-19", "11-02", "11-16", "11-30", "12-14", "12-28"] {
@@ -36,12 +39,7 @@ test "two alternate-week blocks with the same hours each show their from date, a
 }
 
 test "no date is added for a blank from, an ended block, or another surgeon's or room's" {
-  var files = yag_files()
-  files.rooms = """
-    room,weekday,weeks,start,end,from,until
-    YAG,Mon,,08:00,16:00,,
-    Excimer,Mon,,08:00,16:00,,
-    """
+  var files = files_with(rooms: "YAG,Mon,,08:00,16:00,,\nExcimer,Mon,,08:00,16:00,,")
   files.blocks += """
     Amin,Excimer,Mon,,08:00,12:00,2026-10-05,
     Amin,YAG,Mon,,08:00,12:00,,2027-01-31
@@ -154,7 +152,7 @@ test "blocks with different from dates never print alike, and only rows that wou
 }
 
 test "a surgeon's advice is in the order that the rooms are first listed, and then of its rows" {
-  var files = yag_files()
+  var files = files_with(rooms: yag_mornings)
   files.rooms += "Excimer,Mon,,08:00,12:00,,\nYAG,Tue,,08:00,12:00,,\n"
   files.blocks += """
     Amin,Excimer,Mon,,08:00,12:00,,
@@ -171,7 +169,7 @@ test "a surgeon's advice is in the order that the rooms are first listed, and th
 }
 
 test "the plan's rows are ordered and told apart as the advice's are" {
-  var files = yag_files()
+  var files = files_with(rooms: yag_mornings)
   files.rooms += "Excimer,Mon,,08:00,12:00,,\n"
   files.blocks += """
     Bell,YAG,Mon,,11:00,12:00,,

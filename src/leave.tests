@@ -3,18 +3,12 @@
 import ./layout
 import ./records { Files, read_clinic }
 import ./report { Policy, analyze }
-import ./test_support/helpers { monday_files, on }
+import ./test_support/csv_files { files_with }
+import ./test_support/helpers { on }
 import ./trims { Count, TrimRule }
 
 fn bell_files() -> Files {
-  Files {
-    rooms: monday_files().rooms,
-    blocks: "surgeon,room,weekday,weeks,start,end,from,until\nBell,Excimer,Mon,all,12:00,16:00,,\n",
-    holidays: "date\n",
-    cases: "room,date,entry,exit,surgeon\n",
-    calibrations: "room,date,start,end\n",
-    releases: "surgeon,room,date,start,end,notified\n",
-  }
+  files_with(rooms: "Excimer,Mon,,08:00,17:00,,", blocks: "Bell,Excimer,Mon,all,12:00,16:00,,")
 }
 
 test "six weeks of leave don't cost the block, though the morning list runs over into it" {

@@ -1,25 +1,14 @@
 // These tests run the real main on a simulated machine.
 import server/scenarios { CommandResult, run_command, write_file }
-import ./test_support/helpers { monday_files, on }
+import ./test_support/command { with_files }
+import ./test_support/csv_files { FileName, monday_files, text_of }
+import ./test_support/helpers { on }
 
-fn with_clinic(scene: fn()) {
-  clinic = monday_files()
-  scenarios.run(
-    main,
-    autostart: false,
-    files: [
-      ("clinic/rooms.csv", clinic.rooms),
-      ("clinic/blocks.csv", clinic.blocks),
-      ("clinic/holidays.csv", clinic.holidays),
-      (
-        "clinic/cases.csv",
-        clinic.cases + "Excimer,2026-03-02,11:20,11:25,Amin\nExcimer,2026-04-06,16:40,17:10,Bell\n",
-      ),
-      ("clinic/calibrations.csv", clinic.calibrations),
-      ("clinic/releases.csv", clinic.releases),
-    ],
-    scene,
-  )
+// Amin has a second case, and Bell, who has no block, has one in April that runs past closing.
+fn spring_files() -> Files {
+  var files = monday_files()
+  files.cases += "Excimer,2026-03-02,11:20,11:25,Amin\nExcimer,2026-04-06,16:40,17:10,Bell\n"
+  files
 }
 
 fn output(options: Str) -> Text { run_command("clinic --through 2026-04-06 {options}").stdout }
@@ -46,13 +35,13 @@ test "the whole report" with scenarios {
     Surgeon  Room     Block            Advice
     Amin     Excimer  Mon 08:00-12:00  too few sessions to judge (4)
     """
-  with_clinic(() => {
+  with_files(spring_files(), () => {
     expect run_command("clinic --through 2026-04-06") == CommandResult { stdout: expected + "\n" }
   })
 }
 
 test "surgeons are listed by name, whatever its case" with scenarios {
-  with_clinic(() => {
+  with_files(spring_files(), () => {
     blocks = "Evans,Excimer,Mon,,12:00,13:00,,\nde Silva,Excimer,Mon,,13:00,14:00,,\n"
     write_file("clinic/blocks.csv", monday_files().blocks + blocks)
     names: List<Text> = ["Amin", "de Silva", "Evans"]
@@ -62,7 +51,7 @@ test "surgeons are listed by name, whatever its case" with scenarios {
 }
 
 test "each option reaches its rule" with scenarios {
-  with_clinic(() => {
+  with_files(spring_files(), () => {
     expect output("--months 1").starts_with("Laser room block use, 2026-04-06 to 2026-04-06\n")
     expect output("--notice-days 14").contains("17.7%")
     expect output("--notice-days 15").contains("14.1%")
@@ -75,7 +64,7 @@ test "each option reaches its rule" with scenarios {
 }
 
 test "a wrong option or a missing file exits with 2" with scenarios {
-  with_clinic(() => {
+  with_files(spring_files(), () => {
     for options in [
       "--months 0",
       "--step 0",
@@ -110,7 +99,7 @@ test "a bad record exits with 1, and prints no report" with scenarios {
       "the log of cases doesn't reach the months that were asked for",
     ),
   )
-  with_clinic(() => {
+  with_files(spring_files(), () => {
     write_file("clinic/cases.csv", "room,date,entry,exit\n{row}\n")
     expect run_command("clinic --through 2026-04-06 {each("", "--plan")}")
       == CommandResult { exit_code: 1, stderr: "block-use: {message}\n" }
@@ -136,14 +125,12 @@ test "a bad block or release is refused with its room and date" with scenarios {
       "Excimer, 2026-04-06: Bell released 08:00-09:00, but has no block then",
     ),
   )
-  with_clinic(() => {
+  with_files(spring_files(), () => {
     write_file("clinic/{file}", contents)
     expect run_command("clinic --through 2026-04-06 {each("", "--plan")}")
       == CommandResult { exit_code: 1, stderr: "block-use: {message}\n" }
   })
 }
-
-type FileName = rooms | blocks | holidays | cases | calibrations | releases
 
 // Changes one character of a valid file, or cuts the file short there.
 test "a damaged file is refused or reported on, and never panics" (
@@ -152,15 +139,7 @@ test "a damaged file is refused or reported on, and never panics" (
   new_byte: Ascii?,
 ) {
   var files = monday_files()
-  edit text = match file {
-    :rooms => files.rooms
-    :blocks => files.blocks
-    :holidays => files.holidays
-    :cases => files.cases
-    :calibrations => files.calibrations
-    :releases => files.releases
-  }
-
+  edit text = text_of(edit files, file)
   at = Int(position) % text.size
   text = if new_byte is some(byte) {
     "{text[..at]}{Char(byte)}{text[at + 1..]}"

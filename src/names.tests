@@ -3,8 +3,7 @@ import laser_blocks { Clinic, NoCases, analyze, make_plan, plan_as_text, read_cl
 import random { Rng }
 import unicode
 import ./plan
-import ./test_support/csv_files { as_files }
-import ./test_support/helpers { yag_files }
+import ./test_support/csv_files { as_files, files_with }
 import ./test_support/model { is_in_months }
 import ./test_support/random_clinic { Question, question_to_plan }
 
@@ -146,7 +145,7 @@ test "names are matched in a clinic that a caller builds, as they are in files" 
 
 test "a surgeon's cell that holds only what can't be seen names nobody" {
   mark = each(marks.char_list())
-  var files = yag_files()
+  var files = files_with(rooms: "YAG,Mon,,08:00,12:00,,")
   files.cases += "YAG,2026-10-05,08:00,09:00,{mark} {mark}\n"
   expect read_clinic(files).visits[0].surgeon is none
 }

@@ -3,13 +3,15 @@
 import laser_blocks {
   BadLine, BadRecord, Files, NoCases, Policy, TrimRule, analyze, as_text, read_clinic,
 }
-import ./test_support/helpers { on, yag_files }
+import ./test_support/csv_files { files_with }
+import ./test_support/helpers { on }
 
 fn with_cases(rows: [Text]) -> Files {
-  var files = yag_files()
-  files.blocks += "Amin,YAG,Mon,,08:00,12:00,,\n"
-  for row in rows { files.cases += "{row}\n" }
-  files
+  files_with(
+    rooms: "YAG,Mon,,08:00,12:00,,",
+    blocks: "Amin,YAG,Mon,,08:00,12:00,,",
+    cases: rows.join("\n"),
+  )
 }
 
 fn full_mornings(month: Str, days: [Int]) -> List<Text> {

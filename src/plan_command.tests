@@ -1,12 +1,8 @@
 // The owner's examples of --plan, through the real main.
 import server/scenarios { CommandResult, run_command }
-import ./main
 import ./records { Files }
-import ./test_support/helpers { yag_files }
-
-fn just_headers() -> Files {
-  Files { ..yag_files(), rooms: "room,weekday,weeks,start,end,from,until\n" }
-}
+import ./test_support/command { with_files }
+import ./test_support/csv_files { headers }
 
 // Logs the same entries, exits and surgeons on each of these days of 2026.
 fn cases(days: Str, rows: [Str], room: Str = "Excimer") -> Text {
@@ -15,16 +11,8 @@ fn cases(days: Str, rows: [Str], room: Str = "Excimer") -> Text {
 
 // The plan has to follow the very report that's printed without it, which no gap or changeover
 // changes.
-fn expect_plan(clinic: Files, options: Str, expected: Str, plan_options: Str = "") {
-  files: [(Str, [u8])] = [
-    ("clinic/rooms.csv", clinic.rooms),
-    ("clinic/blocks.csv", clinic.blocks),
-    ("clinic/holidays.csv", clinic.holidays),
-    ("clinic/cases.csv", clinic.cases),
-    ("clinic/calibrations.csv", clinic.calibrations),
-    ("clinic/releases.csv", clinic.releases),
-  ]
-  scenarios.run(main.main, autostart: false, files: files, () => {
+fn expect_plan(files: Files, options: Str, expected: Str, plan_options: Str = "") {
+  with_files(files, () => {
     command = "clinic --through 2026-12-31 {options}"
     report = run_command(command).stdout
     expect run_command("{command} --gap 5") == CommandResult { stdout: report }
@@ -35,7 +23,7 @@ fn expect_plan(clinic: Files, options: Str, expected: Str, plan_options: Str = "
 }
 
 test "a block that starts late and runs over is moved" with scenarios {
-  var files = just_headers()
+  var files = headers
   files.rooms += "Excimer,Mon,,08:00,17:00,,"
   files.blocks += "Amin,Excimer,Mon,,08:00,12:00,,"
   files.holidays += "2027-05-31"
@@ -54,7 +42,7 @@ test "a block that starts late and runs over is moved" with scenarios {
 }
 
 test "a block is stopped by closing time, and by a colleague's new end" with scenarios {
-  var files = just_headers()
+  var files = headers
   files.rooms += "Excimer,Mon,,08:00,16:30,,"
   files.blocks += """
     Bell,Excimer,Mon,,13:00,16:00,,
@@ -73,7 +61,7 @@ test "a block is stopped by closing time, and by a colleague's new end" with sce
 }
 
 test "a list stops at a long wait, a guest's case or an earlier list" with scenarios {
-  var files = just_headers()
+  var files = headers
   files.rooms += "Excimer,Mon,,07:00,18:00,,"
   files.blocks += """
     Amin,Excimer,Mon,,08:00,10:00,,
@@ -96,7 +84,7 @@ test "a list stops at a long wait, a guest's case or an earlier list" with scena
 
 test "hours and blocks that are still to begin are in the way, but opposite weeks aren't"
     with scenarios {
-  var files = just_headers()
+  var files = headers
   files.rooms += """
     Excimer,Mon,,07:00,17:00,,2027-06-30
     Excimer,Mon,,07:45,17:00,2027-07-01,
@@ -120,7 +108,7 @@ test "hours and blocks that are still to begin are in the way, but opposite week
 }
 
 test "released sessions and a surgeon's own next block show no need" with scenarios {
-  var files = just_headers()
+  var files = headers
   files.rooms += "Excimer,Mon,,08:00,17:00,,"
   files.blocks += """
     Amin,Excimer,Mon,,08:00,10:00,,
@@ -147,7 +135,7 @@ test "released sessions and a surgeon's own next block show no need" with scenar
 }
 
 test "dropped time is free, and a trimmed edge doesn't grow" with scenarios {
-  var files = just_headers()
+  var files = headers
   files.rooms += "Excimer,Mon,,08:00,17:00,,"
   files.blocks += """
     Amin,Excimer,Mon,,08:00,10:00,,
@@ -168,7 +156,7 @@ test "dropped time is free, and a trimmed edge doesn't grow" with scenarios {
 }
 
 test "a block ends a changeover before a colleague's begins" with scenarios {
-  var files = just_headers()
+  var files = headers
   files.rooms += "Excimer,Mon,,08:00,18:00,,"
   files.blocks += """
     Amin,Excimer,Mon,,08:00,12:00,,
@@ -186,7 +174,7 @@ test "a block ends a changeover before a colleague's begins" with scenarios {
 }
 
 test "an end gives up whole steps for a changeover" with scenarios {
-  var files = just_headers()
+  var files = headers
   files.rooms += "Excimer,Mon,,08:00,18:00,,"
   files.blocks += """
     Amin,Excimer,Mon,,08:00,12:00,,
@@ -205,7 +193,7 @@ test "an end gives up whole steps for a changeover" with scenarios {
 }
 
 test "a block starts a changeover after a colleague's new end" with scenarios {
-  var files = just_headers()
+  var files = headers
   files.rooms += "Excimer,Mon,,08:00,18:00,,"
   files.blocks += """
     Bell,Excimer,Mon,,13:00,16:00,,
@@ -223,7 +211,7 @@ test "a block starts a changeover after a colleague's new end" with scenarios {
 }
 
 test "own blocks, opposite weeks, other rooms and opening hours need no changeover" with scenarios {
-  var files = just_headers()
+  var files = headers
   files.rooms += """
     Excimer,Mon,,08:00,17:00,,
     YAG,Mon,,08:00,17:00,,
@@ -253,7 +241,7 @@ test "own blocks, opposite weeks, other rooms and opening hours need no changeov
 }
 
 test "a changeover goes by the hours that advice leaves" with scenarios {
-  var files = just_headers()
+  var files = headers
   files.rooms += "Excimer,Mon,,08:00,18:00,,"
   files.blocks += """
     Amin,Excimer,Mon,,08:00,11:00,,
@@ -275,7 +263,7 @@ test "a changeover goes by the hours that advice leaves" with scenarios {
 }
 
 test "each colleague less than a changeover beyond the step is named" with scenarios {
-  var files = just_headers()
+  var files = headers
   files.rooms += "Excimer,Mon,,08:00,18:00,,"
   files.blocks += """
     Amin,Excimer,Mon,,09:00,12:00,,

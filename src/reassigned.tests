@@ -1,11 +1,10 @@
 // A caller of the library changes whose case it is, between reading the files and the report.
 import laser_blocks { Clinic, analyze, make_plan, read_clinic }
-import ./test_support/helpers { on, yag_files }
+import ./test_support/csv_files { files_with }
+import ./test_support/helpers { on }
 
 fn read_cases(rows: Str) -> Clinic {
-  var files = yag_files()
-  files.cases += rows
-  read_clinic(files)
+  read_clinic(files_with(rooms: "YAG,Mon,,08:00,12:00,,", cases: rows))
 }
 
 // The report and the plan have to have just these surgeons.

@@ -2,13 +2,13 @@ import csv
 import laser_blocks
 import random { Rng }
 import ./recurrence { Recurrence }
-import ./test_support/csv_files { as_files }
-import ./test_support/helpers { during, monday_clinic, monday_files, on, release, visit }
+import ./test_support/csv_files { FileName, as_files, headers, monday_files, text_of }
+import ./test_support/helpers { during, monday_clinic, on, release, visit }
 import ./test_support/model { is_in_months }
 import ./test_support/random_clinic { Question, random_question }
 
 fn with_block(row: Str) -> Files {
-  Files { ..monday_files(), blocks: "surgeon,room,weekday,weeks,start,end,from,until\n{row}\n" }
+  Files { ..monday_files(), blocks: "{headers.blocks}{row}\n" }
 }
 
 fn with_cases(cases: Str) -> Files { Files { ..monday_files(), cases } }
@@ -97,7 +97,7 @@ test "a missing column, an empty file and half of a release's span are refused" 
   expect problem(with_cases("room,date,in,exit\n"))
     == "cases.csv, line 1: there's no column called entry"
   expect problem(with_cases("")) == "cases.csv, line 1: there's no column called room"
-  releases = "surgeon,room,date,start,end,notified\nAmin,Excimer,2026-03-16,11:00,,2026-03-02\n"
+  releases = headers.releases + "Amin,Excimer,2026-03-16,11:00,,2026-03-02\n"
   expect problem(Files { ..monday_files(), releases })
     == "releases.csv, line 2: end must be a time from 00:00 to 24:00, in whole minutes"
 }
@@ -170,19 +170,13 @@ test "a zero-width space doesn't make a new surgeon" {
 }
 
 // Applies `change` to the rows of each file, of which the first is its header.
-fn rewritten(files: Files, change: fn(List<List<Text>>) -> List<List<Text>>) -> Files {
-  Files {
-    rooms: rewritten_sheet(files.rooms, change),
-    blocks: rewritten_sheet(files.blocks, change),
-    holidays: rewritten_sheet(files.holidays, change),
-    cases: rewritten_sheet(files.cases, change),
-    calibrations: rewritten_sheet(files.calibrations, change),
-    releases: rewritten_sheet(files.releases, change),
+fn rewritten(take files: Files, change: fn(List<List<Text>>) -> List<List<Text>>) -> Files {
+  for file in FileName.all {
+    edit text = text_of(edit files, file)
+    text = change(csv.rows(text, ',')).map(row => row.join(",")).join("\n")
   }
-}
 
-fn rewritten_sheet(text: Str, change: fn(List<List<Text>>) -> List<List<Text>>) -> Text {
-  change(csv.rows(text, ',')).map(row => row.join(",")).join("\n")
+  files
 }
 
 // Spaces, zero-width characters and direction marks, as come with text that's been pasted.
@@ -255,16 +249,8 @@ test "a quoted cell that runs past its line is refused there, in any file, colum
   seed: u64,
 ) {
   var files = as_files(random_question(seed).clinic), rng = random.new(seed)
-  name = each("rooms", "blocks", "holidays", "cases", "calibrations", "releases")
-  edit text = match name {
-    "rooms" => files.rooms
-    "blocks" => files.blocks
-    "holidays" => files.holidays
-    "cases" => files.cases
-    "calibrations" => files.calibrations
-    else => files.releases
-  }
-
+  file = each(FileName.all)
+  edit text = text_of(edit files, file)
   var rows = csv.rows(text, ',').map(row => row + ["note"])
   opens = rng.below(rows.size)
   closes = rng.between(opens + 1, rows.size)
@@ -273,7 +259,7 @@ test "a quoted cell that runs past its line is refused there, in any file, colum
   if closes < rows.size { rows[closes][column] += "\"" }
 
   text = rows.map(row => row.join(",")).join(if rng.chance(0.5) { "\n" } else { "\r\n" })
-  expect problem(files) == "{name}.csv, line {opens + 1}: a quote isn't closed"
+  expect problem(files) == "{file.name}.csv, line {opens + 1}: a quote isn't closed"
 }
 
 fn spaces_and_tabs(edit rng: Rng) -> Text {

@@ -1,38 +1,17 @@
 // The owner's examples of files that were typed or pasted by hand, through the real main.
-import server/scenarios { CommandResult, run_command }
-import ./main
+import server/scenarios
 import ./records { Files }
-import ./test_support/helpers { yag_files }
+import ./test_support/command { expect_output, expect_refusal }
+import ./test_support/csv_files { files_with, headers }
 
-// Room X is open on Mondays, and Amin has the mornings.
-fn room_x() -> Files {
-  var files = yag_files()
-  files.rooms = "room,weekday,weeks,start,end,from,until\nX,Mon,,08:00,18:00,,\n"
-  files.blocks += "Amin,X,Mon,,08:00,12:00,,\n"
-  files
+const room_x = "X,Mon,,08:00,18:00,,"
+
+fn amin_in_room_x() -> Files {
+  files_with(rooms: room_x, blocks: "Amin,X,Mon,,08:00,12:00,,")
 }
 
-fn expect_result(clinic: Files, options: Str, expected: CommandResult) {
-  files: [(Str, [u8])] = [
-    ("clinic/rooms.csv", clinic.rooms),
-    ("clinic/blocks.csv", clinic.blocks),
-    ("clinic/holidays.csv", clinic.holidays),
-    ("clinic/cases.csv", clinic.cases),
-    ("clinic/calibrations.csv", clinic.calibrations),
-    ("clinic/releases.csv", clinic.releases),
-  ]
-  scenarios.run(main.main, autostart: false, files: files, () => {
-    expect run_command("clinic --through 2026-12-31 {options}") == expected
-  })
-}
-
-fn expect_report(clinic: Files, options: Str, expected: Str) {
-  expect_result(clinic, options, CommandResult { stdout: "{expected}\n" })
-}
-
-fn expect_open_quote(clinic: Files, place: Str) {
-  stderr = "block-use: {place}: a quote isn't closed\n"
-  expect_result(clinic, "", CommandResult { exit_code: 1, stderr })
+fn expect_open_quote(files: Files, place: Str) {
+  expect_refusal(files, "", "{place}: a quote isn't closed")
 }
 
 test "quote marks in two notes don't swallow the cases between them" with scenarios {
@@ -52,7 +31,7 @@ test "quote marks in two notes don't swallow the cases between them" with scenar
     X,2026-12-21,08:00,12:00,Amin,pad 2"
     X,2026-12-28,08:00,12:00,Amin,
     """
-  expect_open_quote(Files { ..room_x(), cases }, "cases.csv, line 7")
+  expect_open_quote(Files { ..amin_in_room_x(), cases }, "cases.csv, line 7")
 }
 
 test "ditto marks are refused, and no patient's name is printed" with scenarios {
@@ -62,11 +41,11 @@ test "ditto marks are refused, and no patient's name is printed" with scenarios 
     Bo Ray,X,2026-10-05,09:00,10:00,"
     Cy Fox,X,2026-10-05,10:00,12:00,"
     """
-  expect_open_quote(Files { ..room_x(), cases }, "cases.csv, line 3")
+  expect_open_quote(Files { ..amin_in_room_x(), cases }, "cases.csv, line 3")
 }
 
 test "a note of two lines is refused, even in a column that's ignored" with scenarios {
-  var files = room_x()
+  var files = amin_in_room_x()
   for day in ["07", "14", "21", "28"] { files.cases += "X,2026-12-{day},08:00,12:00,Amin\n" }
   files.holidays = """
     date,note
@@ -79,30 +58,17 @@ test "a note of two lines is refused, even in a column that's ignored" with scen
 }
 
 test "spaces and marks that can't be seen split no surgeon and no room" with scenarios {
-  var files = room_x()
-  files.rooms = """
-    room,weekday,weeks,start,end,from,until
-    Room 1,Mon,,08:00,18:00,,
-    """
-  files.blocks = """
-    surgeon,room,weekday,weeks,start,end,from,until
-    Dr Cho,Room 1,Mon,,08:00,12:00,,
-    """
-  files.cases = """
-    room,date,entry,exit,surgeon
+  var files = headers
+  files.rooms += "Room 1,Mon,,08:00,18:00,,"
+  files.blocks += "Dr Cho,Room 1,Mon,,08:00,12:00,,"
+  files.cases += """
     Room\u{a0}1,2026-12-07,08:00,13:00,Dr\u{a0}Cho
     Room 1,2026-12-14,08:00,13:00,Dr \u{200e}Cho
     Room 1,2026-12-28,08:00,13:00,Dr  Cho
     Room 1,2026-12-28,15:00,15:20,Amin
     """
-  files.calibrations = """
-    room,date,start,end
-    Room \u{200b} 1,2026-12-14,17:00,17:30
-    """
-  files.releases = """
-    surgeon,room,date,start,end,notified
-    Dr C\u{ad}ho,Room\t1,2026-12-21,,,2026-11-02
-    """
+  files.calibrations += "Room \u{200b} 1,2026-12-14,17:00,17:30"
+  files.releases += "Dr C\u{ad}ho,Room\t1,2026-12-21,,,2026-11-02"
   expected = """
     Laser room block use, 2026-12-07 to 2026-12-28
 
@@ -129,18 +95,16 @@ test "spaces and marks that can't be seen split no surgeon and no room" with sce
     Dr Cho   Room 1  Mon 08:00-12:00  08:00-13:00  08:00-13:00
     Minutes freed: 0. Minutes added: 3,120.
     """
-  expect_report(files, "--months 1 --required 2 --lookback 3 --plan", expected)
+  expect_output(files, "--months 1 --required 2 --lookback 3 --plan", expected)
 }
 
 test "Turkish capitals split no surgeon" with scenarios {
-  var files = room_x()
-  files.blocks = """
-    surgeon,room,weekday,weeks,start,end,from,until
+  var files = files_with(rooms: room_x)
+  files.blocks += """
     Dr Yılmaz,X,Mon,,08:00,12:00,,
     Dr A Çelik,X,Mon,,14:00,16:00,,
     """
-  files.cases = """
-    room,date,entry,exit,surgeon
+  files.cases += """
     X,2026-12-07,08:00,13:00,DR YILMAZ
     X,2026-12-14,08:00,13:00,DR YILMAZ
     X,2026-12-21,08:00,13:00,Dr Yilmaz
@@ -178,18 +142,14 @@ test "Turkish capitals split no surgeon" with scenarios {
     Dr Yılmaz   X     Mon 08:00-12:00  08:00-13:00  08:00-13:00
     Minutes freed: 0. Minutes added: 3,120.
     """
-  expect_report(files, "--months 1 --required 2 --lookback 3 --plan", expected)
+  expect_output(files, "--months 1 --required 2 --lookback 3 --plan", expected)
 }
 
 test "another accent or a missing space makes a guest, who has their first spelling"
     with scenarios {
-  var files = room_x()
-  files.blocks = """
-    surgeon,room,weekday,weeks,start,end,from,until
-    Dr José,X,Mon,,08:00,12:00,,
-    """
-  files.cases = """
-    room,date,entry,exit,surgeon
+  var files = files_with(rooms: room_x)
+  files.blocks += "Dr José,X,Mon,,08:00,12:00,,"
+  files.cases += """
     X,2026-11-30,14:00,14:10,ILGIN\u{a0}AK
     X,2026-12-07,08:00,11:00,Dr José
     X,2026-12-07,11:00,11:30,Dr Jose
@@ -222,12 +182,12 @@ test "another accent or a missing space makes a guest, who has their first spell
     Surgeon  Room  Block            Advice
     Dr José  X     Mon 08:00-12:00  too few sessions to judge (2)
     """
-  expect_report(files, "--months 1", expected)
+  expect_output(files, "--months 1", expected)
 }
 
 test "spaces around a quoted cell or heading, or alone on a line, are ignored" with scenarios {
-  var files = room_x()
-  files.blocks = yag_files().blocks + "\"Amin, R\" , \"X\",Mon,,08:00,12:00,,\n \n"
+  var files = files_with(rooms: room_x)
+  files.blocks += "\"Amin, R\" , \"X\",Mon,,08:00,12:00,,\n \n"
   files.cases = "room, \"date\" ,entry,exit,surgeon,note\n"
   files.cases += "X,2026-12-07,08:00,10:00,\t\"Amin, R\", \"pad 2\"\", left\" \n\t \n"
   files.cases += "X,2026-12-07,10:10,11:00, \"Amin, R\" ,\n"
@@ -250,11 +210,11 @@ test "spaces around a quoted cell or heading, or alone on a line, are ignored" w
     Surgeon  Room  Block            Advice
     Amin, R  X     Mon 08:00-12:00  too few sessions to judge (1)
     """
-  expect_report(files, "--months 1", expected)
+  expect_output(files, "--months 1", expected)
 }
 
 test "a quote that opens after a space has to close on its line too" with scenarios {
-  var files = room_x()
+  var files = amin_in_room_x()
   files.cases = "room,date,entry,exit,surgeon,note\n \n"
   files.cases += "X,2026-12-07,08:00,12:00,Amin, \"late start\n"
   files.cases += "X,2026-12-14,08:00,12:00,Amin,\n"

@@ -1,8 +1,63 @@
-// Writes a clinic out as the CSV files that a manager would supply.
+// Makes the CSV files that a manager would supply, from rows or from a whole clinic.
 import ../clinic { Clinic }
 import ../records { Files }
 import ../recurrence { Recurrence }
 import ../span { Span }
+
+pub const headers = Files {
+  rooms: "room,weekday,weeks,start,end,from,until\n",
+  blocks: "surgeon,room,weekday,weeks,start,end,from,until\n",
+  holidays: "date\n",
+  cases: "room,date,entry,exit,surgeon\n",
+  calibrations: "room,date,start,end\n",
+  releases: "surgeon,room,date,start,end,notified\n",
+}
+
+// Puts each file's rows under its header. Every line is ended, so that a test can add more.
+pub fn files_with(
+  rooms: Str = "",
+  blocks: Str = "",
+  holidays: Str = "",
+  cases: Str = "",
+  calibrations: Str = "",
+  releases: Str = "",
+) -> Files {
+  Files {
+    rooms: headers.rooms + ended(rooms),
+    blocks: headers.blocks + ended(blocks),
+    holidays: headers.holidays + ended(holidays),
+    cases: headers.cases + ended(cases),
+    calibrations: headers.calibrations + ended(calibrations),
+    releases: headers.releases + ended(releases),
+  }
+}
+
+fn ended(rows: Str) -> Text { rows.lines().map(row => "{row}\n").join("") }
+
+// The files of `helpers.monday_clinic`, with one record of each other kind.
+pub fn monday_files() -> Files {
+  files_with(
+    rooms: "Excimer,Mon,,08:00,17:00,,",
+    blocks: "Amin,Excimer,Mon,all,08:00,12:00,,",
+    holidays: "2026-03-09",
+    cases: "Excimer,2026-03-02,08:30,11:00,Amin",
+    calibrations: "Excimer,2026-03-02,08:00,08:30",
+    releases: "Amin,Excimer,2026-03-16,,,2026-03-02",
+  )
+}
+
+pub type FileName = rooms | blocks | holidays | cases | calibrations | releases
+
+pub fn text_of(files: Files, file: FileName) -> edit Text {
+  match file {
+    :rooms => files.rooms
+    :blocks => files.blocks
+    :holidays => files.holidays
+    :cases => files.cases
+    :calibrations => files.calibrations
+    :releases => files.releases
+  }
+}
 
 fn time_cells(span: Span) -> Text { "{span}".replace("-", ",") }
 
@@ -20,6 +75,7 @@ fn recurrence_cells(when: Recurrence) -> Text {
 
 fn sheet(header: Str, rows: [Text]) -> Text { "{header}\n{rows.join("\n")}" }
 
+// The columns aren't in the order of `headers`, so reading these back shows that any order will do.
 pub fn as_files(clinic: Clinic) -> Files {
   Files {
     rooms: sheet("room,weekday,weeks,from,until,start,end", clinic.openings.map(opening => {

@@ -2,7 +2,6 @@
 import time { Date }
 import ../clinic { Block, Clinic, Opening, Release, Visit }
 import ../day { Case, RoomDay, Session }
-import ../records { Files }
 import ../recurrence { Recurrence }
 import ../span { Span, parse_time }
 
@@ -40,29 +39,5 @@ pub fn monday_clinic() -> Clinic {
   Clinic {
     openings: [Opening { room: "Excimer", when, span: during("08:00-17:00") }],
     blocks: [Block { surgeon: "Amin", room: "Excimer", when, span: during("08:00-12:00") }],
-  }
-}
-
-// The files of `monday_clinic`, with one record of each other kind.
-pub fn monday_files() -> Files {
-  Files {
-    rooms: "room,weekday,weeks,start,end,from,until\nExcimer,Mon,,08:00,17:00,,\n",
-    blocks: "surgeon,room,weekday,weeks,start,end,from,until\nAmin,Excimer,Mon,all,08:00,12:00,,\n",
-    holidays: "date\n2026-03-09\n",
-    cases: "room,date,entry,exit,surgeon\nExcimer,2026-03-02,08:30,11:00,Amin\n",
-    calibrations: "room,date,start,end\nExcimer,2026-03-02,08:00,08:30\n",
-    releases: "surgeon,room,date,start,end,notified\nAmin,Excimer,2026-03-16,,,2026-03-02\n",
-  }
-}
-
-// A room that's open on Mondays from 08:00 to 12:00. The other files hold just their headers.
-pub fn yag_files() -> Files {
-  Files {
-    rooms: "room,weekday,weeks,start,end,from,until\nYAG,Mon,,08:00,12:00,,\n",
-    blocks: "surgeon,room,weekday,weeks,start,end,from,until\n",
-    holidays: "date\n",
-    cases: "room,date,entry,exit,surgeon\n",
-    calibrations: "room,date,start,end\n",
-    releases: "surgeon,room,date,start,end,notified\n",
   }
 }
