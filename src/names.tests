@@ -1,153 +1,28 @@
-// However its names are typed, a clinic gets the plan that it would with one spelling of each.
-import laser_blocks { Clinic, NoCases, analyze, make_plan, plan_as_text, read_clinic }
-import random { Rng }
-import unicode
-import ./plan
-import ./test_support/csv_files { as_files, files_with }
-import ./test_support/model { is_in_months }
-import ./test_support/random_clinic { Question, question_to_plan }
+// Which spellings are one name, and which cells name nobody.
+import server/scenarios
+import ./records { read_clinic }
+import ./test_support/command { expect_output }
+import ./test_support/csv_files { files_with, headers, room_x }
+import ./test_support/mistyping { marks }
 
-// These stand in for the generated clinics' names. They're close, but no two are the same.
-table lookalike(name: Str) -> Str {
-  "Excimer" => "Klinik 1"
-  "YAG"     => "Klinik1"
-  "Amin"    => "Dr A Çelik"
-  "Bell"    => "DrA Çelik"
-  "Cho"     => "Dr A Celik"
-  "Diaz"    => "Dr A Çelík"
-  else      => "Guest 1"
+// Returns the surgeon of a case that has this cell, in a clinic where Amin holds a block.
+fn surgeon_read(cell: Str) -> Text? {
+  files = files_with(
+    rooms: room_x,
+    blocks: "Amin,X,Mon,,08:00,12:00,,",
+    cases: "X,2026-10-05,08:00,09:00,{cell}",
+  )
+  read_clinic(files).visits[0].surgeon
 }
 
-const spaces = " \t\u{a0}\u{1680}\u{2003}\u{2009}\u{202f}\u{205f}\u{3000}"
-
-// A soft hyphen, zero-width characters and direction marks
-const marks = "\u{ad}\u{34f}\u{200b}\u{200c}\u{200d}\u{2060}\u{fe0f}\u{feff}\u{61c}\u{200e}\u{200f}\u{202a}\u{202c}\u{2066}"
-
-fn one_of(edit rng: Rng, characters: Str) -> Text {
-  "{rng.choice(characters.char_list()) else panic("there's a choice")}"
-}
-
-fn misspelled(edit rng: Rng, name: Str) -> Text {
-  var typed = ""
-  for character in name.chars {
-    while typed != "" and rng.chance(0.1) { typed += one_of(edit rng, marks) }
-    match character {
-      ' ' => {
-        typed += one_of(edit rng, spaces)
-        while rng.chance(0.3) { typed += one_of(edit rng, spaces + marks) }
-      }
-      'i' => typed += if rng.chance(0.8) { one_of(edit rng, "iIıİ") } else { "I\u{307}" }
-      'í' => typed += if rng.chance(0.5) { one_of(edit rng, "íÍ") } else { "ı\u{301}" }
-      'Ç' => typed += if rng.chance(0.5) { one_of(edit rng, "Çç") } else { "C\u{200d}\u{327}" }
-      else => typed += one_of(edit rng, "{character}{character.lower_ascii()}")
-    }
-  }
-
-  typed
-}
-
-// Changes every name. It takes them in the order that decides which spelling is printed.
-fn renamed(question: Question, rename: fn(Str) -> Text) -> Clinic {
-  var clinic = question.clinic
-  for edit opening in clinic.openings { opening.room = rename(opening.room) }
-  for edit block in clinic.blocks {
-    (block.room, block.surgeon) = (rename(block.room), rename(block.surgeon))
-  }
-
-  for is_asked in [true, false] {
-    for edit visit in clinic.visits {
-      if is_in_months(visit.date, question.through, question.policy.months) != is_asked { continue }
-      visit.room = rename(visit.room)
-      if visit.surgeon is some(name) { visit.surgeon = rename(name) }
-    }
-  }
-
-  for edit calibration in clinic.calibrations { calibration.room = rename(calibration.room) }
-  for edit release in clinic.releases {
-    (release.room, release.surgeon) = (rename(release.room), rename(release.surgeon))
-  }
-
-  clinic
-}
-
-// Spells each name afresh in every record.
-fn retyped(edit rng: Rng, question: Question) -> Clinic {
-  renamed(question, name => misspelled(edit rng, lookalike(name)))
-}
-
-// `typed` has the question's records. This gives each name the first spelling that it has there.
-fn as_meant(typed: Clinic, question: Question) -> Clinic {
-  var spellings = Deque<Text>(), firsts = Map<Text, Text>()
-  _ = renamed(Question { ..question, clinic: typed }, spelling => {
-    spellings.push_back(spelling)
-    spelling
-  })
-
-  renamed(question, name => {
-    firsts.get_or_insert(name, spellings.pop_front() else panic("the records are the same"))
-  })
-}
-
-// A file has no way to count alternate weeks from any date but `from`.
-fn question_for_files(seed: u64) -> Question {
-  var question = question_to_plan(seed)
-  for edit block in question.clinic.blocks {
-    if block.when.weeks is :alternate(_) and block.when.first is some(first) {
-      block.when.weeks = :alternate(first)
-    }
-  }
-
-  question
-}
-
-// plan.make_plan compares names exactly, so it says what's right without matching any.
-fn expect_plan_as_meant(typed: Clinic, meant: Clinic, question: Question) {
-  expected = plan.make_plan(meant, question.through, question.policy) catch NoCases(_) { return }
-  actual = make_plan(typed, question.through, question.policy)
-  expect plan_as_text(actual) == plan_as_text(expected)
-  expect actual == expected
-  expect analyze(typed, question.through, question.policy) == expected.report
-}
-
-test "a name is one surgeon or room however each file types it, and close names aren't" (
-  seed: u64,
-) {
-  question = question_for_files(seed)
-  var rng = random.new(seed)
-  typed = retyped(edit rng, question)
-  expect_plan_as_meant(read_clinic(as_files(typed)), as_meant(typed, question), question)
-}
-
-test "a case goes to the surgeon that a caller gives it after reading, however that's typed" (
-  seed: u64,
-) {
-  var question = question_for_files(seed), rng = random.new(seed)
-  var typed = retyped(edit rng, question)
-  var edited = read_clinic(as_files(typed))
-  for at in 0..edited.visits.size {
-    if rng.chance(0.7) { continue }
-    surgeon: Text? = rng.choice<Text>(["Amin", "Diaz", "Evans"])
-    spelling = surgeon.map(name => misspelled(edit rng, lookalike(name)))
-    question.clinic.visits[at].surgeon = surgeon
-    typed.visits[at].surgeon = spelling
-    edited.visits[at].surgeon = spelling
-  }
-
-  expect_plan_as_meant(edited, as_meant(typed, question), question)
-}
-
-test "names are matched in a clinic that a caller builds, as they are in files" (seed: u64) {
-  question = question_to_plan(seed)
-  var rng = random.new(seed)
-  typed = retyped(edit rng, question)
-  expect_plan_as_meant(typed, as_meant(typed, question), question)
+test "a zero-width space doesn't make a new surgeon" {
+  expect surgeon_read("\u{200b}Amin") == "Amin"
+  expect surgeon_read("\u{200b}") is none
 }
 
 test "a surgeon's cell that holds only what can't be seen names nobody" {
   mark = each(marks.char_list())
-  var files = files_with(rooms: "YAG,Mon,,08:00,12:00,,")
-  files.cases += "YAG,2026-10-05,08:00,09:00,{mark} {mark}\n"
-  expect read_clinic(files).visits[0].surgeon is none
+  expect surgeon_read("{mark} {mark}") is none
 }
 
 test "in every alphabet, a letter matches its capital and its small form" {
@@ -170,4 +45,132 @@ test "the four forms of i are one letter under any accent, and every other accen
 
     expect key_of("iz{accent}") != key_of("iz")
   }
+}
+
+test "spaces and marks that can't be seen split no surgeon and no room" with scenarios {
+  var files = headers
+  files.rooms += "Room 1,Mon,,08:00,18:00,,"
+  files.blocks += "Dr Cho,Room 1,Mon,,08:00,12:00,,"
+  files.cases += """
+    Room\u{a0}1,2026-12-07,08:00,13:00,Dr\u{a0}Cho
+    Room 1,2026-12-14,08:00,13:00,Dr \u{200e}Cho
+    Room 1,2026-12-28,08:00,13:00,Dr  Cho
+    Room 1,2026-12-28,15:00,15:20,Amin
+    """
+  files.calibrations += "Room \u{200b} 1,2026-12-14,17:00,17:30"
+  files.releases += "Dr C\u{ad}ho,Room\t1,2026-12-21,,,2026-11-02"
+  expected = """
+    Laser room block use, 2026-12-07 to 2026-12-28
+
+    Scores
+    Surgeon  2026-12  Overall
+    Amin           -        -
+    Dr Cho    100.0%   100.0%
+
+    Surgeons' minutes
+    Surgeon  Allocated  Used  Turnover  Unused  Released  Calibration  Spillover
+    Amin             0     0         0       0         0            0         20
+    Dr Cho         960   720         0       0       240            0        180
+
+    Rooms' minutes (calibration is part of idle)
+    Room     Open  In block  Spillover  Turnover   Idle  (Calibration)  After hours
+    Room 1  2,400       720        200         0  1,480             30            0
+
+    Recommendations
+    Surgeon  Room    Block            Advice
+    Dr Cho   Room 1  Mon 08:00-12:00  keep
+
+    Plan for the next 52 weeks
+    Surgeon  Room    Block            Needs        Planned      Stopped by
+    Dr Cho   Room 1  Mon 08:00-12:00  08:00-13:00  08:00-13:00
+    Minutes freed: 0. Minutes added: 3,120.
+    """
+  expect_output(files, "--months 1 --required 2 --lookback 3 --plan", expected)
+}
+
+test "Turkish capitals split no surgeon" with scenarios {
+  var files = files_with(rooms: room_x)
+  files.blocks += """
+    Dr Yılmaz,X,Mon,,08:00,12:00,,
+    Dr A Çelik,X,Mon,,14:00,16:00,,
+    """
+  files.cases += """
+    X,2026-12-07,08:00,13:00,DR YILMAZ
+    X,2026-12-14,08:00,13:00,DR YILMAZ
+    X,2026-12-21,08:00,13:00,Dr Yilmaz
+    X,2026-12-28,08:00,13:00,Dr Yilmaz
+    X,2026-12-07,14:00,16:00,DR A ÇELİK
+    X,2026-12-14,14:00,16:00,DR A ÇELİK
+    X,2026-12-21,14:00,16:00,DR A ÇELIK
+    X,2026-12-28,14:00,16:00,DR A ÇELIK
+    """
+  expected = """
+    Laser room block use, 2026-12-07 to 2026-12-28
+
+    Scores
+    Surgeon     2026-12  Overall
+    Dr A Çelik   100.0%   100.0%
+    Dr Yılmaz    100.0%   100.0%
+
+    Surgeons' minutes
+    Surgeon     Allocated  Used  Turnover  Unused  Released  Calibration  Spillover
+    Dr A Çelik        480   480         0       0         0            0          0
+    Dr Yılmaz         960   960         0       0         0            0        240
+
+    Rooms' minutes (calibration is part of idle)
+    Room   Open  In block  Spillover  Turnover  Idle  (Calibration)  After hours
+    X     2,400     1,440        240         0   720              0            0
+
+    Recommendations
+    Surgeon     Room  Block            Advice
+    Dr A Çelik  X     Mon 14:00-16:00  keep
+    Dr Yılmaz   X     Mon 08:00-12:00  keep
+
+    Plan for the next 52 weeks
+    Surgeon     Room  Block            Needs        Planned      Stopped by
+    Dr A Çelik  X     Mon 14:00-16:00  14:00-16:00  14:00-16:00
+    Dr Yılmaz   X     Mon 08:00-12:00  08:00-13:00  08:00-13:00
+    Minutes freed: 0. Minutes added: 3,120.
+    """
+  expect_output(files, "--months 1 --required 2 --lookback 3 --plan", expected)
+}
+
+test "another accent or a missing space makes a guest, who has their first spelling"
+    with scenarios {
+  var files = files_with(rooms: room_x)
+  files.blocks += "Dr José,X,Mon,,08:00,12:00,,"
+  files.cases += """
+    X,2026-11-30,14:00,14:10,ILGIN\u{a0}AK
+    X,2026-12-07,08:00,11:00,Dr José
+    X,2026-12-07,11:00,11:30,Dr Jose
+    X,2026-12-07,11:30,11:45,DrJosé
+    X,2026-12-07,14:00,14:20,Ilgın Ak
+    X,2026-12-14,14:00,14:40,ilgin  ak
+    """
+  expected = """
+    Laser room block use, 2026-12-07 to 2026-12-14
+
+    Scores
+    Surgeon   2026-12  Overall
+    Dr Jose         -        -
+    Dr José     37.5%    37.5%
+    DrJosé          -        -
+    Ilgın Ak        -        -
+
+    Surgeons' minutes
+    Surgeon   Allocated  Used  Turnover  Unused  Released  Calibration  Spillover
+    Dr Jose           0     0         0       0         0            0         30
+    Dr José         480   180         0     300         0            0          0
+    DrJosé            0     0         0       0         0            0         15
+    Ilgın Ak          0     0         0       0         0            0         60
+
+    Rooms' minutes (calibration is part of idle)
+    Room   Open  In block  Spillover  Turnover  Idle  (Calibration)  After hours
+    X     1,200       180        105         0   915              0            0
+
+    Recommendations
+    Surgeon  Room  Block            Advice
+    Dr José  X     Mon 08:00-12:00  too few sessions to judge (2)
+    """
+  expect_output(files, "--months 1", expected)
 }

@@ -134,15 +134,6 @@ test "a case after the last day asked for is outside the months, even in that da
   expect printed(files, "2026-10-25", policy) == expected + "\n"
 }
 
-test "a case outside the months doesn't choose how a guest's name is printed" {
-  rows: List<Text> = ["YAG,2026-10-12,08:00,09:00,Diaz", "YAG,2026-10-05,08:00,09:00,diaz"]
-  expected = printed(with_cases(rows), "2026-12-31")
-  expect expected.count("Diaz") == 2 and not expected.contains("diaz")
-
-  stray = "YAG,{each(2025, 2062)}-10-26,08:00,09:00,DIAZ"
-  expect printed(with_cases([stray] + rows), "2026-12-31") == expected
-}
-
 test "a case outside the months is still refused for an unreadable cell or an unknown room" {
   rows = full_mornings("2026-10", [5])
   expect printed(with_cases(rows + ["YAG,2062-10-26,noon,13:00,"]), "2026-12-31") fails BadLine {

@@ -1,11 +1,10 @@
 import csv
-import laser_blocks
-import random { Rng }
+import random
 import ./recurrence { Recurrence }
 import ./test_support/csv_files { FileName, as_files, headers, monday_files, text_of }
 import ./test_support/helpers { during, monday_clinic, on, release, visit }
-import ./test_support/model { is_in_months }
-import ./test_support/random_clinic { Question, random_question }
+import ./test_support/mistyping { padding }
+import ./test_support/random_clinic { random_question }
 
 fn with_block(row: Str) -> Files {
   Files { ..monday_files(), blocks: "{headers.blocks}{row}\n" }
@@ -107,45 +106,6 @@ test "every record of a whole clinic reads back from its files" (seed: u64) {
   expect read_clinic(as_files(clinic)) == clinic
 }
 
-test "a name has its first spelling in every file" {
-  usual = monday_files()
-  respelled = Files {
-    ..usual,
-    blocks: usual.blocks.replace("Excimer", "EXCIMER"),
-    cases: usual.cases.upper_ascii(),
-    calibrations: usual.calibrations.upper_ascii(),
-    releases: usual.releases.lower_ascii(),
-  }
-
-  expect read_clinic(respelled) == read_clinic(usual)
-}
-
-fn any_case(edit rng: Rng, name: Str) -> Text {
-  match rng.below(3) {
-    0 => name.lower_ascii()
-    1 => name.upper_ascii()
-    else => name
-  }
-}
-
-test "however the log spells names, its rows outside the months asked for change no report" (
-  seed: u64,
-) {
-  Question { clinic, through, policy } = random_question(seed)
-  var rng = random.new(seed), whole = clinic
-  whole.visits.insert(0, visit("Diaz", "2082-01-05", "08:00-08:10"))
-  for edit case in whole.visits {
-    case.surgeon = case.surgeon.map(name => any_case(edit rng, name))
-  }
-
-  var inside = copy whole
-  inside.visits.retain(case => is_in_months(case.date, through, policy.months))
-  actual = laser_blocks.analyze(read_clinic(as_files(whole)), through, policy)
-  expected = laser_blocks.analyze(read_clinic(as_files(inside)), through, policy)
-  expect actual == expected
-  expect laser_blocks.as_text(actual) == laser_blocks.as_text(expected)
-}
-
 test "a row that's partly blank, short or long is refused, and isn't skipped" {
   row = each(
     ",2026-03-02,08:30,11:00",
@@ -163,12 +123,6 @@ test "a no-break space after the surgeon's heading doesn't lose the column" {
   expect read_clinic(with_cases(cases)).visits[0].surgeon == "Bell"
 }
 
-test "a zero-width space doesn't make a new surgeon" {
-  cases = "room,date,entry,exit,surgeon\nExcimer,2026-03-02,08:30,11:00,\u{200b}"
-  expect read_clinic(with_cases(cases + "Amin")).visits[0].surgeon == "Amin"
-  expect read_clinic(with_cases(cases)).visits[0].surgeon is none
-}
-
 // Applies `change` to the rows of each file, of which the first is its header.
 fn rewritten(take files: Files, change: fn(List<List<Text>>) -> List<List<Text>>) -> Files {
   for file in FileName.all {
@@ -177,13 +131,6 @@ fn rewritten(take files: Files, change: fn(List<List<Text>>) -> List<List<Text>>
   }
 
   files
-}
-
-// Spaces, zero-width characters and direction marks, as come with text that's been pasted.
-const unseen: List<Char> = " \t\u{a0}\u{ad}\u{2003}\u{200b}\u{200d}\u{200e}\u{202c}\u{202f}\u{2060}\u{3000}\u{feff}".char_list()
-
-fn padding(edit rng: Rng) -> Text {
-  rng.sample(unseen, rng.below(3)).map(character => "{character}").join("")
 }
 
 test "what can't be seen around a heading or a cell, or in a blank row, changes no record" (
@@ -262,23 +209,19 @@ test "a quoted cell that runs past its line is refused there, in any file, colum
   expect problem(files) == "{file.name}.csv, line {opens + 1}: a quote isn't closed"
 }
 
-fn spaces_and_tabs(edit rng: Rng) -> Text {
-  List.filled_by(rng.below(3), _ => if rng.chance(0.5) { " " } else { "\t" }).join("")
-}
-
 test "spaces and tabs around quoted cells, or on lines of their own, change no record" (seed: u64) {
   clinic = random_question(seed).clinic
   var rng = random.new(seed)
   padded = rewritten(as_files(clinic), rows => {
     var lines = List<List<Text>>()
     for row in rows {
-      while rng.chance(0.2) { lines.push([spaces_and_tabs(edit rng)]) }
+      while rng.chance(0.2) { lines.push([padding(edit rng, " \t")]) }
       lines.push((row + ["pad 2\"\", left"]).map(cell => {
-        "{spaces_and_tabs(edit rng)}\"{cell}\"{spaces_and_tabs(edit rng)}"
+        "{padding(edit rng, " \t")}\"{cell}\"{padding(edit rng, " \t")}"
       }))
     }
 
-    lines + [[spaces_and_tabs(edit rng)]]
+    lines + [[padding(edit rng, " \t")]]
   })
 
   expect read_clinic(padded) == clinic

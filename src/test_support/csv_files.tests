@@ -13,6 +13,9 @@ pub const headers = Files {
   releases: "surgeon,room,date,start,end,notified\n",
 }
 
+// The row of rooms.csv that most of the owner's examples have.
+pub const room_x = "X,Mon,,08:00,18:00,,"
+
 // Puts each file's rows under its header. Every line is ended, so that a test can add more.
 pub fn files_with(
   rooms: Str = "",
