@@ -6,7 +6,7 @@ import laser_blocks {
 import ./test_support/csv_files { files_with }
 import ./test_support/helpers { on }
 
-fn with_cases(rows: [Text]) -> Files {
+fn with_log(rows: [Text]) -> Files {
   files_with(
     rooms: "YAG,Mon,,08:00,12:00,,",
     blocks: "Amin,YAG,Mon,,08:00,12:00,,",
@@ -23,8 +23,7 @@ fn printed(files: Files, through: Str, policy: Policy = Policy {}) -> Text {
 }
 
 test "a case mistyped as 2062 adds no empty weeks after the log stops" {
-  files =
-    with_cases(full_mornings("2026-10", [5, 12, 19, 26]) + ["YAG,2062-10-26,11:50,12:00,Amin"])
+  files = with_log(full_mornings("2026-10", [5, 12, 19, 26]) + ["YAG,2062-10-26,11:50,12:00,Amin"])
   expected = """
     Laser room block use, 2026-10-05 to 2026-10-26
 
@@ -48,8 +47,7 @@ test "a case mistyped as 2062 adds no empty weeks after the log stops" {
 }
 
 test "a case mistyped as 2025 adds no empty weeks before the log begins" {
-  files =
-    with_cases(["YAG,2025-12-07,11:50,12:00,Amin"] + full_mornings("2026-12", [7, 14, 21, 28]))
+  files = with_log(["YAG,2025-12-07,11:50,12:00,Amin"] + full_mornings("2026-12", [7, 14, 21, 28]))
   expected = """
     Laser room block use, 2026-12-07 to 2026-12-28
 
@@ -73,12 +71,12 @@ test "a case mistyped as 2025 adds no empty weeks before the log begins" {
 }
 
 test "months with no case are refused, even with cases on both sides of them" {
-  files = with_cases(["YAG,2026-09-30,08:00,11:50,Amin", "YAG,2027-01-01,08:00,11:50,Amin"])
+  files = with_log(["YAG,2026-09-30,08:00,11:50,Amin", "YAG,2027-01-01,08:00,11:50,Amin"])
   expect printed(files, "2026-12-31") fails NoCases { .. }
 }
 
 test "any case on the months' first or last day sets the period, even unnamed or after hours" {
-  var files = with_cases(
+  var files = with_log(
     ["Excimer,2026-10-01,18:00,18:20,"]
       + full_mornings("2026-10", [12, 19])
       + ["Excimer,2026-10-31,10:00,10:30,Bell"]
@@ -110,7 +108,7 @@ test "any case on the months' first or last day sets the period, even unnamed or
 }
 
 test "a case after the last day asked for is outside the months, even in that day's month" {
-  files = with_cases(["09-28", "10-12", "10-26"].map(day => "YAG,2026-{day},08:00,11:00,Amin"))
+  files = with_log(["09-28", "10-12", "10-26"].map(day => "YAG,2026-{day},08:00,11:00,Amin"))
   policy = Policy { months: 1, trims: TrimRule { required: 1, lookback: 1 } }
   expected = """
     Laser room block use, 2026-10-12 to 2026-10-12
@@ -136,13 +134,12 @@ test "a case after the last day asked for is outside the months, even in that da
 
 test "a case outside the months is still refused for an unreadable cell or an unknown room" {
   rows = full_mornings("2026-10", [5])
-  expect printed(with_cases(rows + ["YAG,2062-10-26,noon,13:00,"]), "2026-12-31") fails BadLine {
+  expect printed(with_log(rows + ["YAG,2062-10-26,noon,13:00,"]), "2026-12-31") fails BadLine {
     line: 3,
     ..,
   }
 
-  expect printed(
-    with_cases(rows + ["Femto,2062-10-26,12:00,13:00,"]),
-    "2026-12-31",
-  ) fails BadRecord(:unknown_room("Femto"))
+  expect printed(with_log(rows + ["Femto,2062-10-26,12:00,13:00,"]), "2026-12-31") fails BadRecord(
+    :unknown_room("Femto")
+  )
 }

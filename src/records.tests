@@ -1,20 +1,11 @@
-import csv
-import random
+// What each file's cells mean, and which are refused.
 import ./recurrence { Recurrence }
-import ./test_support/csv_files { FileName, as_files, headers, monday_files, text_of }
+import ./test_support/csv_files { as_files, headers, monday_files, problem, with_cases }
 import ./test_support/helpers { during, monday_clinic, on, release, visit }
-import ./test_support/mistyping { padding }
 import ./test_support/random_clinic { random_question }
 
 fn with_block(row: Str) -> Files {
   Files { ..monday_files(), blocks: "{headers.blocks}{row}\n" }
-}
-
-fn with_cases(cases: Str) -> Files { Files { ..monday_files(), cases } }
-
-fn problem(files: Files) -> Text {
-  _ = read_clinic(files) catch e { return "{e}" }
-  "no problem"
 }
 
 test "every file is read" {
@@ -104,125 +95,4 @@ test "a missing column, an empty file and half of a release's span are refused" 
 test "every record of a whole clinic reads back from its files" (seed: u64) {
   clinic = random_question(seed).clinic
   expect read_clinic(as_files(clinic)) == clinic
-}
-
-test "a row that's partly blank, short or long is refused, and isn't skipped" {
-  row = each(
-    ",2026-03-02,08:30,11:00",
-    "Excimer,,,",
-    ",,,11:00",
-    "Excimer,2026-03-02,08:30",
-    "Excimer,2026-03-02,08:30,11:00,Amin",
-  )
-  expect problem(with_cases("room,date,entry,exit\n,,,\n{row}\n"))
-    .starts_with("cases.csv, line 3: ")
-}
-
-test "a no-break space after the surgeon's heading doesn't lose the column" {
-  cases = "room,date,entry,exit,surgeon\u{a0}\nExcimer,2026-03-02,08:30,11:00,Bell\n"
-  expect read_clinic(with_cases(cases)).visits[0].surgeon == "Bell"
-}
-
-// Applies `change` to the rows of each file, of which the first is its header.
-fn rewritten(take files: Files, change: fn(List<List<Text>>) -> List<List<Text>>) -> Files {
-  for file in FileName.all {
-    edit text = text_of(edit files, file)
-    text = change(csv.rows(text, ',')).map(row => row.join(",")).join("\n")
-  }
-
-  files
-}
-
-test "what can't be seen around a heading or a cell, or in a blank row, changes no record" (
-  seed: u64,
-) {
-  clinic = random_question(seed).clinic
-  var rng = random.new(seed)
-  padded = rewritten(as_files(clinic), rows => {
-    blank_row = List<Text>.filled(rows[0].size, "")
-    (rows + [blank_row]).map(row => row.map(cell => padding(edit rng) + cell + padding(edit rng)))
-  })
-
-  expect read_clinic(padded) == clinic
-}
-
-test "two columns that aren't read may have the same heading" {
-  holidays = "date,Note,note\n2026-03-09,Closed,Boiler\n"
-  expect read_clinic(Files { ..monday_files(), holidays }).holidays == [on("2026-03-09")]
-}
-
-test "other columns change no record, wherever they are and whatever they hold" (seed: u64) {
-  clinic = random_question(seed).clinic
-  others: List<Text> = ["", " ", "note", "Note", "start time", "2028-01-03", "08:00", "Amin"]
-  var rng = random.new(seed)
-  widened = rewritten(as_files(clinic), rows => {
-    var wider = rows
-    for _ in 0..rng.below(5) {
-      at = rng.between(0, wider[0].size)
-      for edit row in wider { row.insert(at, others[rng.below(others.size)]) }
-    }
-
-    wider
-  })
-
-  expect read_clinic(widened) == clinic
-}
-
-test "a column that's read can't be there twice, even if it's optional" {
-  again = each("room", "Date", " entry", "exit", "surgeon")
-  expect problem(with_cases("room,date,entry,exit,surgeon,{again}\n"))
-    == "cases.csv, line 1: two columns have the same name"
-}
-
-test "a missing column is reported on the header's line" {
-  expect problem(with_cases("\n\nroom,date,in,exit\n"))
-    == "cases.csv, line 3: there's no column called entry"
-}
-
-test "every kind of refusal counts the blank lines above it" {
-  (cases, line) = each(
-    ("room,date,entry", 1),
-    ("room,date,entry,exit,exit", 1),
-    ("room,date,entry,exit\nExcimer", 2),
-    ("room,date,entry,exit\n\"Excimer", 2),
-    ("room,date,entry,exit\n\nExcimer,today,08:30,11:00", 3),
-  )
-  above = each(0..3)
-  expect problem(with_cases(each("\n", " \n", "\t \r\n").repeat(above) + cases))
-    .starts_with("cases.csv, line {line + above}: ")
-}
-
-test "a quoted cell that runs past its line is refused there, in any file, column or heading" (
-  seed: u64,
-) {
-  var files = as_files(random_question(seed).clinic), rng = random.new(seed)
-  file = each(FileName.all)
-  edit text = text_of(edit files, file)
-  var rows = csv.rows(text, ',').map(row => row + ["note"])
-  opens = rng.below(rows.size)
-  closes = rng.between(opens + 1, rows.size)
-  column = rng.below(rows[0].size)
-  rows[opens][column].insert(0, "\"")
-  if closes < rows.size { rows[closes][column] += "\"" }
-
-  text = rows.map(row => row.join(",")).join(if rng.chance(0.5) { "\n" } else { "\r\n" })
-  expect problem(files) == "{file.name}.csv, line {opens + 1}: a quote isn't closed"
-}
-
-test "spaces and tabs around quoted cells, or on lines of their own, change no record" (seed: u64) {
-  clinic = random_question(seed).clinic
-  var rng = random.new(seed)
-  padded = rewritten(as_files(clinic), rows => {
-    var lines = List<List<Text>>()
-    for row in rows {
-      while rng.chance(0.2) { lines.push([padding(edit rng, " \t")]) }
-      lines.push((row + ["pad 2\"\", left"]).map(cell => {
-        "{padding(edit rng, " \t")}\"{cell}\"{padding(edit rng, " \t")}"
-      }))
-    }
-
-    lines + [[padding(edit rng, " \t")]]
-  })
-
-  expect read_clinic(padded) == clinic
 }

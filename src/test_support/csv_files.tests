@@ -1,6 +1,6 @@
 // Makes the CSV files that a manager would supply, from rows or from a whole clinic.
 import ../clinic { Clinic }
-import ../records { Files }
+import ../records { Files, read_clinic }
 import ../recurrence { Recurrence }
 import ../span { Span }
 
@@ -47,6 +47,15 @@ pub fn monday_files() -> Files {
     calibrations: "Excimer,2026-03-02,08:00,08:30",
     releases: "Amin,Excimer,2026-03-16,,,2026-03-02",
   )
+}
+
+// `cases` is the whole of cases.csv, with its header.
+pub fn with_cases(cases: Str) -> Files { Files { ..monday_files(), cases } }
+
+// Returns the words that reading the files is refused with.
+pub fn problem(files: Files) -> Text {
+  _ = read_clinic(files) catch e { return "{e}" }
+  "no problem"
 }
 
 pub type FileName = rooms | blocks | holidays | cases | calibrations | releases
