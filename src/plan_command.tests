@@ -1,8 +1,8 @@
 // The owner's examples of --plan, through the real main.
 import server/scenarios { CommandResult, run_command }
 import ./records { Files }
-import ./test_support/command { with_files }
-import ./test_support/csv_files { headers }
+import ./test_support/command { expect_output, with_files }
+import ./test_support/csv_files { headers, room_x }
 
 // Logs the same entries, exits and surgeons on each of these days of 2026.
 fn cases(days: Str, rows: [Str], room: Str = "Excimer") -> Text {
@@ -282,4 +282,224 @@ test "each colleague less than a changeover beyond the step is named" with scena
     Minutes freed: 0. Minutes added: 4,680.
     """
   expect_plan(files, "--months 1 --required 2 --lookback 2", expected, "--changeover 30")
+}
+
+test "no step crosses midnight, and a block with no coming date gains nothing" with scenarios {
+  var files = headers
+  files.rooms += "X,Mon,,00:00,24:00,,"
+  files.blocks += """
+    Amin,X,Mon,,00:20,02:00,,
+    Bell,X,Mon,,22:00,23:30,,
+    Cho,X,Mon,,10:00,11:00,,2027-01-03
+    """
+  files.cases += """
+    X,2026-12-21,00:00,02:00,Amin
+    X,2026-12-21,10:00,11:30,Cho
+    X,2026-12-21,22:00,24:00,Bell
+    X,2026-12-28,00:00,02:00,Amin
+    X,2026-12-28,10:00,11:30,Cho
+    X,2026-12-28,22:00,24:00,Bell
+    """
+  expected = """
+    Laser room block use, 2026-12-21 to 2026-12-28
+
+    Scores
+    Surgeon  2026-12  Overall
+    Amin      100.0%   100.0%
+    Bell      100.0%   100.0%
+    Cho       100.0%   100.0%
+
+    Surgeons' minutes
+    Surgeon  Allocated  Used  Turnover  Unused  Released  Calibration  Spillover
+    Amin           200   200         0       0         0            0         40
+    Bell           180   180         0       0         0            0         60
+    Cho            120   120         0       0         0            0         60
+
+    Rooms' minutes (calibration is part of idle)
+    Room   Open  In block  Spillover  Turnover   Idle  (Calibration)  After hours
+    X     2,880       500        160         0  2,220              0            0
+
+    Recommendations
+    Surgeon  Room  Block            Advice
+    Amin     X     Mon 00:20-02:00  keep
+    Bell     X     Mon 22:00-23:30  keep
+    Cho      X     Mon 10:00-11:00  keep
+
+    Plan for the next 52 weeks
+    Surgeon  Room  Block            Needs        Planned      Stopped by
+    Amin     X     Mon 00:20-02:00  00:05-02:00  00:05-02:00
+    Bell     X     Mon 22:00-23:30  22:00-24:00  22:00-24:00
+    Cho      X     Mon 10:00-11:00  10:00-11:30  10:00-11:00
+    Minutes freed: 0. Minutes added: 2,340.
+    """
+  expect_output(files, "--required 2 --lookback 2 --plan", expected)
+}
+
+test "the advice and the plan look back over the same sessions, room by room" with scenarios {
+  var files = headers
+  files.rooms += """
+    X,Mon,,08:00,18:00,,
+    Y,Mon,,08:00,18:00,,
+    """
+  files.blocks += """
+    Amin,X,Mon,,08:00,10:00,,
+    Bell,X,Mon,,11:00,12:00,,
+    Bell,Y,Mon,,11:00,12:00,,
+    """
+  files.cases += """
+    X,2026-12-07,08:00,10:20,Amin
+    X,2026-12-07,11:00,12:00,Bell
+    X,2026-12-14,08:00,10:20,Amin
+    X,2026-12-14,11:00,12:00,Bell
+    X,2026-12-21,08:00,10:00,Amin
+    X,2026-12-21,10:10,10:50,
+    X,2026-12-21,11:00,12:00,Bell
+    X,2026-12-28,08:00,10:00,Amin
+    X,2026-12-28,10:10,10:50,
+    X,2026-12-28,11:00,12:00,Bell
+    Y,2026-12-07,11:00,12:30,Bell
+    Y,2026-12-14,11:00,12:30,Bell
+    Y,2026-12-21,11:00,12:30,Bell
+    """
+  files.calibrations += "X,2026-12-28,08:00,10:00"
+  files.releases += "Amin,X,2026-12-21,,,2026-11-02"
+  expected = """
+    Laser room block use, 2026-12-07 to 2026-12-28
+
+    Scores
+    Surgeon  2026-12  Overall
+    Amin      100.0%   100.0%
+    Bell       87.5%    87.5%
+
+    Surgeons' minutes
+    Surgeon  Allocated  Used  Turnover  Unused  Released  Calibration  Spillover
+    Amin           480   480         0       0         0            0         40
+    Bell           480   420         0      60         0            0         90
+
+    Rooms' minutes (calibration is part of idle)
+    Room   Open  In block  Spillover  Turnover   Idle  (Calibration)  After hours
+    X     2,400       720        120         0  1,560              0            0
+    Y     2,400       180         90         0  2,130              0            0
+
+    Recommendations
+    Surgeon  Room  Block            Advice
+    Amin     X     Mon 08:00-10:00  keep
+    Bell     X     Mon 11:00-12:00  keep
+    Bell     Y     Mon 11:00-12:00  keep
+
+    Plan for the next 52 weeks
+    Surgeon  Room  Block            Needs        Planned      Stopped by
+    Amin     X     Mon 08:00-10:00  08:00-10:30  08:00-10:30
+    Bell     X     Mon 11:00-12:00  11:00-12:00  11:00-12:00
+    Bell     Y     Mon 11:00-12:00  11:00-12:00  11:00-12:00
+    Minutes freed: 0. Minutes added: 1,560.
+    """
+  expect_output(files, "--required 2 --lookback 2 --plan", expected)
+}
+
+test "surgeons in the way are named in the order of the rows, whatever their capitals"
+    with scenarios {
+  var files = headers
+  files.rooms += """
+    Yag,Mon,,08:00,12:00,,
+    YAG,Mon,,12:00,18:00,,
+    """
+  files.blocks += """
+    Evans,yag,Mon,,10:00,11:00,,
+    EVANS,YAG,Mon,,11:20,12:00,2027-03-01,
+    de Silva,yag,Mon,,08:00,09:20,,
+    """
+  files.cases += """
+    yAG,2026-12-21,08:00,09:20,DE SILVA
+    yAG,2026-12-21,09:20,11:40,evans
+    yAG,2026-12-28,08:00,09:20,DE SILVA
+    yAG,2026-12-28,09:20,11:40,evans
+    """
+  expected = """
+    Laser room block use, 2026-12-21 to 2026-12-28
+
+    Scores
+    Surgeon   2026-12  Overall
+    de Silva   100.0%   100.0%
+    Evans      100.0%   100.0%
+
+    Surgeons' minutes
+    Surgeon   Allocated  Used  Turnover  Unused  Released  Calibration  Spillover
+    de Silva        160   160         0       0         0            0          0
+    Evans           120   120         0       0         0            0        160
+
+    Rooms' minutes (calibration is part of idle)
+    Room   Open  In block  Spillover  Turnover  Idle  (Calibration)  After hours
+    Yag   1,200       280        160         0   760              0            0
+
+    Recommendations
+    Surgeon   Room  Block            Advice
+    de Silva  Yag   Mon 08:00-09:20  keep
+    Evans     Yag   Mon 10:00-11:00  keep
+    Evans     Yag   Mon 11:20-12:00  too few sessions to judge (0)
+
+    Plan for the next 52 weeks
+    Surgeon   Room  Block            Needs        Planned      Stopped by
+    de Silva  Yag   Mon 08:00-09:20  08:00-09:20  08:00-09:20
+    Evans     Yag   Mon 10:00-11:00  09:15-11:45  09:45-11:15  de Silva, Evans
+    Evans     Yag   Mon 11:20-12:00  11:20-12:00  11:20-12:00
+    Minutes freed: 0. Minutes added: 1,560.
+    """
+  expect_output(files, "--required 2 --lookback 2 --plan --changeover 15", expected)
+}
+
+test "a plan may put a surgeon in two rooms, and calibration alone keeps a block alive"
+    with scenarios {
+  var files = headers
+  files.rooms += """
+    X,Mon,,08:00,18:00,,
+    Y,Mon,,08:00,18:00,,
+    """
+  files.blocks += """
+    Amin,X,Mon,,08:00,12:00,,
+    Amin,Y,Mon,,12:00,14:00,2027-01-04,
+    Bell,Y,Mon,,08:00,10:00,,
+    """
+  files.cases += """
+    X,2026-12-21,08:00,13:00,Amin
+    X,2026-12-28,08:00,13:00,Amin
+    """
+  files.calibrations += """
+    Y,2026-12-21,08:00,08:15
+    Y,2026-12-28,08:00,08:15
+    X,2026-12-21,09:00,09:30
+    """
+  files.releases += "Bell,Y,2062-12-28,,,2026-11-02"
+  expected = """
+    Laser room block use, 2026-12-21 to 2026-12-28
+
+    Scores
+    Surgeon  2026-12  Overall
+    Amin      100.0%   100.0%
+    Bell        0.0%     0.0%
+
+    Surgeons' minutes
+    Surgeon  Allocated  Used  Turnover  Unused  Released  Calibration  Spillover
+    Amin           480   480         0       0         0            0        120
+    Bell           240     0         0     210         0           30          0
+
+    Rooms' minutes (calibration is part of idle)
+    Room   Open  In block  Spillover  Turnover   Idle  (Calibration)  After hours
+    X     1,200       480        120         0    600              0            0
+    Y     1,200         0          0         0  1,200             30            0
+
+    Recommendations
+    Surgeon  Room  Block            Advice
+    Amin     X     Mon 08:00-12:00  keep
+    Amin     Y     Mon 12:00-14:00  too few sessions to judge (0)
+    Bell     Y     Mon 08:00-10:00  shorten to 08:00-08:15 (empty in 2 of 2)
+
+    Plan for the next 52 weeks
+    Surgeon  Room  Block            Needs        Planned      Stopped by
+    Amin     X     Mon 08:00-12:00  08:00-13:00  08:00-13:00
+    Amin     Y     Mon 12:00-14:00  12:00-14:00  12:00-14:00
+    Bell     Y     Mon 08:00-10:00  08:00-08:15  08:00-08:15
+    Minutes freed: 5,460. Minutes added: 3,120.
+    """
+  expect_output(files, "--required 2 --lookback 2 --plan", expected)
 }

@@ -1,8 +1,10 @@
 // Which spelling each surgeon and room is given, in files and in a clinic that a caller edits.
 import laser_blocks { Files, NoCases, analyze, as_text, make_plan, plan_as_text, read_clinic }
 import random { Rng }
+import server/scenarios
 import ./plan
-import ./test_support/csv_files { as_files, files_with, monday_files }
+import ./test_support/command { expect_refusal }
+import ./test_support/csv_files { as_files, files_with, headers, monday_files }
 import ./test_support/helpers { on, visit }
 import ./test_support/mistyping { misspelled }
 import ./test_support/model { is_in_months }
@@ -23,6 +25,22 @@ test "a name has its first spelling in every file" {
   }
 
   expect read_clinic(recased) == read_clinic(usual)
+}
+
+test "a guest's release is refused under the spelling that their case has" with scenarios {
+  var files = headers
+  files.rooms += "YAG,Mon,,08:00,18:00,,"
+  files.blocks += "Amin,YAG,Mon,,08:00,12:00,,"
+  files.cases += """
+    YAG,2026-12-07,13:00,14:00,Dr Diaz
+    YAG,2026-12-14,08:00,12:00,Amin
+    """
+  files.releases += "DR DIAZ,yag,2026-12-14,08:00,09:00,2026-11-02"
+  expect_refusal(
+    files,
+    each("", "--plan"),
+    "YAG, 2026-12-14: Dr Diaz released 08:00-09:00, but has no block then",
+  )
 }
 
 test "a case outside the months doesn't choose how a guest's name is printed" {
