@@ -3,7 +3,7 @@ import server/scenarios
 import ./records { read_clinic }
 import ./test_support/command { expect_output }
 import ./test_support/csv_files { files_with, headers, room_x }
-import ./test_support/mistyping { marks }
+import ./test_support/mistyping { attached_marks, marks }
 
 // Returns the surgeon of a case that has this cell, in a clinic where Amin holds a block.
 fn surgeon_read(cell: Str) -> Text? {
@@ -23,6 +23,12 @@ test "a zero-width space doesn't make a new surgeon" {
 test "a surgeon's cell that holds only what can't be seen names nobody" {
   mark = each(marks.char_list())
   expect surgeon_read("{mark} {mark}") is none
+}
+
+test "a mark that belongs to a name's last letter stays in its spelling, but splits no surgeon" {
+  mark = each(attached_marks.char_list())
+  expect surgeon_read("Diaz{mark}\u{200b} ") == "Diaz{mark}"
+  expect surgeon_read("Amin{mark}") == "Amin"
 }
 
 test "in every alphabet, a letter matches its capital and its small form" {

@@ -1,5 +1,7 @@
 // Which spelling each surgeon and room is given, in files and in a clinic that a caller edits.
-import laser_blocks { Files, NoCases, analyze, as_text, make_plan, plan_as_text, read_clinic }
+import laser_blocks {
+  BadRecord, Files, NoCases, analyze, as_text, make_plan, plan_as_text, read_clinic,
+}
 import random { Rng }
 import server/scenarios
 import ./plan
@@ -25,6 +27,32 @@ test "a name has its first spelling in every file" {
   }
 
   expect read_clinic(recased) == read_clinic(usual)
+}
+
+test "reading leaves a guest's cases as they're written, and gives all else its first spelling" {
+  clinic = read_clinic(
+    files_with(
+      blocks: "Amin,Femto,Mon,,08:00,12:00,,",
+      cases: "FEMTO,2026-10-05,13:00,14:00,Diaz\nslt,2026-10-12,13:00,14:00,DIAZ",
+      calibrations: "SLT,2026-10-05,07:00,08:00\nargon,2026-10-05,07:00,08:00",
+      releases: "diaz,ARGON,2026-10-05,,,2026-09-01\nEvans,Slt,2026-10-05,,,2026-09-01\nEVANS,femto,2026-10-05,,,2026-09-01",
+    )
+  )
+  expect clinic.visits.map(case => "{case.surgeon else ""} {case.room}")
+    == ["Diaz Femto", "DIAZ slt"]
+  expect clinic.calibrations.map(work => work.room) == ["slt", "argon"]
+  expect clinic.releases.map(release => "{release.surgeon} {release.room}")
+    == ["Diaz argon", "Evans slt", "Evans Femto"]
+}
+
+test "an unknown room is refused as the caller spelled it in the record that's named" {
+  var clinic = read_clinic(monday_files())
+  clinic.releases[0].room = "FEMTO"
+  clinic.calibrations[0].room = "femto"
+  expect analyze(clinic, on("2026-03-31")) fails BadRecord(:unknown_room("femto"))
+
+  clinic.visits[0].room = "Femto"
+  expect analyze(clinic, on("2026-03-31")) fails BadRecord(:unknown_room("Femto"))
 }
 
 test "a guest's release is refused under the spelling that their case has" with scenarios {

@@ -129,6 +129,10 @@ test "a missing column is reported on the header's line" {
     == "cases.csv, line 3: there's no column called entry"
 }
 
+test "a file of nothing but blank lines is refused at its first" {
+  expect problem(with_cases("\n \n\n")) == "cases.csv, line 1: there's no column called room"
+}
+
 test "every kind of refusal counts the blank lines above it" {
   (cases, line) = each(
     ("room,date,entry", 1),
