@@ -52,8 +52,6 @@ internal fn BlockUse.of_session(day: RoomDay, session: Session, excuses: Excuses
   require day.sessions.has(session)
 
   claim result.allocated() == session.span.length()
-  claim result.credited() == credited_minutes(day, session, session.span.end)
-  claim result.unused == unused_minutes(day, session, excuses, session.span.end)
   claim every kind: Mark {
     result.minutes(kind) == marked_minutes(kind, day, session, excuses, session.span.end)
   }
@@ -62,8 +60,6 @@ internal fn BlockUse.of_session(day: RoomDay, session: Session, excuses: Excuses
   for minute in session.span.start..session.span.end {
     invariant use.used + use.turnover + use.calibration + use.released + use.unused
       == minute - session.span.start
-    invariant use.used + use.turnover == credited_minutes(day, session, minute)
-    invariant use.unused == unused_minutes(day, session, excuses, minute)
 
     match mark(day, session, excuses, minute) {
       :used => use.used += 1
@@ -118,16 +114,6 @@ pub spec fn is_excused(excuses: Excuses, surgeon: Str, minute: Int) -> Bool {
   }
 }
 
-spec fn credited_minutes(day: RoomDay, session: Session, end: Int) -> Int {
-  range_list(session.span.start, end).count(minute => is_credited(day, minute))
-}
-
-spec fn unused_minutes(day: RoomDay, session: Session, excuses: Excuses, end: Int) -> Int {
-  range_list(session.span.start, end).count(minute => {
-    not is_credited(day, minute) and not is_excused(excuses, session.surgeon, minute)
-  })
-}
-
 internal spec fn BlockUse.minutes(self, kind: Mark) -> Int {
   match kind {
     :used => @used
@@ -169,42 +155,11 @@ pub spec fn marked_minutes(
     .count(minute => is_marked(kind, day, session, excuses, minute))
 }
 
-// The next three lemmas show that no release or calibration lowers a score, for any number of
-// sessions: `is_no_worse` holds for each session, survives adding them up, and orders the scores.
-spec fn is_no_worse(after: BlockUse, before: BlockUse) -> Bool {
-  after.used + after.turnover == before.used + before.turnover and after.unused <= before.unused
-}
-
-pub proof fn more_excuses_are_no_worse(
-  day: RoomDay,
-  session: Session,
-  before: Excuses,
-  after: Excuses,
-) {
-  require day.sessions.has(session)
-  require every span in before.calibrations { after.calibrations.has(span) }
-  require every notice in before.notices { after.notices.has(notice) }
-  require after.days_required == before.days_required
-
-  claim is_no_worse(
-    BlockUse.of_session(day, session, after),
-    BlockUse.of_session(day, session, before),
-  )
-}
-
-pub proof fn totals_are_no_worse(
-  after: BlockUse,
-  before: BlockUse,
-  next_after: BlockUse,
-  next_before: BlockUse,
-) {
-  require is_no_worse(after, before), is_no_worse(next_after, next_before)
-
-  claim is_no_worse(after.plus(next_after), before.plus(next_before))
-}
-
+// With the same credit and no more unused time, a score is no lower. This is the last step of
+// `excuses_never_lower_a_score`, in report_promises.stet.
 pub proof fn no_worse_never_scores_lower(after: BlockUse, before: BlockUse) {
-  require is_no_worse(after, before)
+  require after.used + after.turnover == before.used + before.turnover
+  require after.unused <= before.unused
 
   claim if before.score() is some(earlier) {
     // A score can only vanish, by having all of its time excused, if it was zero.
