@@ -23,6 +23,10 @@ pub spec fn Clinic.hours_on(self, room: Str, date: Date) -> [Span] {
     .map(opening => opening.span)
 }
 
+pub spec fn Clinic.is_open(self, room: Str, date: Date, minute: Int) -> Bool {
+  any hours in @hours_on(room, date) { hours.start <= minute < hours.end }
+}
+
 pub spec fn Clinic.sessions_on(self, room: Str, date: Date) -> [Session] {
   @blocks
     .filter(block => block.room == room)

@@ -9,7 +9,7 @@ import ./lists
 import ./needs { is_often_reached, kept_hours, needed_hours, step_start }
 import ./report { BlockAdvice, Period, Policy, Report, analyze, counts_for_advice, is_sound_day }
 import ./span { Minute, Span }
-import ./timetable { PlannedBlock }
+import ./timetable { PlannedBlock, adds_only_free_time, leaves_changeovers, withholds_no_step }
 
 pub const weeks_planned = 52
 
@@ -166,22 +166,8 @@ fn plan_room(
     })
   }
 
-  open = Map.of(coming, date => (date, room.hours(date)))
-  prove every date in coming {
-    open.get(date) is some(hours) and hours == clinic.hours_on(room.name, date)
-  }
-
-  prove every date in coming {
-    every minute: Int {
-      timetable.is_open(open, date, minute) == is_open(clinic, room.name, date, minute)
-    }
-  }
-
-  timetable.share_out(edit blocks, open, policy.trims.step, policy.changeover)
-  prove every entry in blocks {
-    entry.block.room == room.name and every date in entry.coming_dates { coming.has(date) }
-  }
-
+  rules = timetable.Rules(room, coming, policy.trims.step, policy.changeover, clinic)
+  timetable.share_out(edit blocks, rules)
   blocks
 }
 

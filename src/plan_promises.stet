@@ -42,7 +42,7 @@ pub proof fn added_time_can_be_used(
     }
 
     prove every room: Text {
-      if is_open(clinic, room, date, minute) {
+      if clinic.is_open(room, date, minute) {
         any opening in clinic.openings {
           opening.room == room
             and clinic.takes_place(opening.when, date)

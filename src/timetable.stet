@@ -3,7 +3,7 @@ part timetable_spec
 
 import time { Date }
 import unicode
-import ./clinic { Block }
+import ./clinic { Block, Clinic, Room }
 import ./span { Minute, Span, covers }
 import ./trims { Step }
 
@@ -23,84 +23,85 @@ pub data PlannedBlock {
   stopped_by: Obstacles = Obstacles {},
 }
 
-// A room's hours on each of the dates that are being planned.
-pub type OpeningHours = Map<Date, List<Span>>
+// What all of a room's blocks have to keep to as they grow.
+pub data Rules {
+  opening_hours: Map<Date, List<Span>>,  // on each of the dates that are being planned
+  step: Step,
+  changeover: Minute,
+  clinic: ProofOnly<Clinic>,  // where the hours came from
+}
+
+pub fn Rules.new(
+  room: Room,
+  dates: [Date],
+  step: Step,
+  changeover: Minute,
+  clinic: ProofOnly<Clinic>,
+) -> Rules {
+  proved require room.is_share_of(clinic)
+
+  claim result.step == step and result.changeover == changeover and result.clinic == clinic
+  claim result.have_hours(room.name, dates)
+
+  Rules { opening_hours: Map.of(dates, date => (date, room.hours(date))), step, changeover, clinic }
+}
 
 type Edge = start | end
 
 // `blocks` are the room's, in the order of their rows, and so far have just the hours they kept.
-pub fn share_out(edit blocks: [PlannedBlock], open: OpeningHours, step: Step, changeover: Minute) {
+pub fn share_out(edit blocks: [PlannedBlock], rules: Rules) {
+  proved require rules.apply_to(blocks)
   proved require every entry in blocks { entry.planned == entry.kept and entry.is_within_needs() }
 
-  claim has_only_grown(blocks, old blocks) and gains_are_free(blocks, open)
-  claim gains_keep_clear(blocks, changeover)
-  claim every entry in blocks {
-    entry.is_served(:start, blocks, open, step, changeover)
-      and entry.is_served(:end, blocks, open, step, changeover)
-  }
+  claim has_only_grown(blocks, old blocks) and rules.are_kept_by(blocks)
+  claim withholds_no_step(blocks, rules.clinic, rules.step, rules.changeover)
 
-  serve_all(edit blocks, :end, open, step, changeover)
-  serve_all(edit blocks, :start, open, step, changeover)
+  serve_all(edit blocks, :end, rules)
+  serve_all(edit blocks, :start, rules)
   spec served = blocks
   for at in 0..blocks.size {
     invariant every index, entry in blocks {
       entry == PlannedBlock { ..served[index], stopped_by: entry.stopped_by }
     }
 
-    blocks[at].stopped_by = blocks[at].obstacles(blocks, open, step, changeover)
+    blocks[at].stopped_by = blocks[at].obstacles(blocks, rules)
   }
 }
 
-fn serve_all(
-  edit blocks: [PlannedBlock],
-  edge: Edge,
-  open: OpeningHours,
-  step: Step,
-  changeover: Minute,
-) {
-  proved require gains_are_free(blocks, open) and gains_keep_clear(blocks, changeover)
+fn serve_all(edit blocks: [PlannedBlock], edge: Edge, rules: Rules) {
+  proved require rules.apply_to(blocks) and rules.are_kept_by(blocks)
 
-  claim has_only_grown(blocks, old blocks) and gains_are_free(blocks, open)
-  claim gains_keep_clear(blocks, changeover)
+  claim has_only_grown(blocks, old blocks) and rules.are_kept_by(blocks)
   claim every at, entry in blocks {
-    entry.has_moved_only(edge, (old blocks)[at])
-      and entry.is_served(edge, blocks, open, step, changeover)
+    entry.has_moved_only(edge, (old blocks)[at]) and rules.have_served(entry, edge, blocks)
   }
 
   for at in 0..blocks.size {
-    invariant every done in 0..at { blocks[done].is_served(edge, blocks, open, step, changeover) }
+    invariant every done in 0..at { rules.have_served(blocks[done], edge, blocks) }
 
-    serve(edit blocks, at, edge, open, step, changeover)
+    serve(edit blocks, at, edge, rules)
   }
 }
 
-fn serve(
-  edit blocks: [PlannedBlock],
-  at: Int,
-  edge: Edge,
-  open: OpeningHours,
-  step: Step,
-  changeover: Minute,
-) {
+fn serve(edit blocks: [PlannedBlock], at: Int, edge: Edge, rules: Rules) {
   require 0 <= at < blocks.size
-  proved require gains_are_free(blocks, open) and gains_keep_clear(blocks, changeover)
+  proved require rules.apply_to(blocks) and rules.are_kept_by(blocks)
 
-  claim has_only_grown(blocks, old blocks) and gains_are_free(blocks, open)
-  claim gains_keep_clear(blocks, changeover)
+  claim has_only_grown(blocks, old blocks) and rules.are_kept_by(blocks)
   claim every other in 0..blocks.size { other == at or blocks[other] == (old blocks)[other] }
   claim blocks[at].has_moved_only(edge, (old blocks)[at])
-    and blocks[at].is_served(edge, blocks, open, step, changeover)
+    and rules.have_served(blocks[at], edge, blocks)
 
   if blocks[at].coming_dates.is_empty() { return }
-  while blocks[at].planned is some(hours) and blocks[at].next_step(edge, step) is some(wanted) {
-    invariant has_only_grown(blocks, old blocks) and gains_are_free(blocks, open)
-    invariant gains_keep_clear(blocks, changeover)
+  while blocks[at].planned is some(hours)
+      and blocks[at].next_step(edge, rules.step) is some(wanted) {
+    invariant has_only_grown(blocks, old blocks) and rules.are_kept_by(blocks)
     invariant every other in 0..blocks.size { other == at or blocks[other] == (old blocks)[other] }
     invariant blocks[at].has_moved_only(edge, (old blocks)[at])
 
     entry = blocks[at]
-    if entry.is_ever_closed(wanted, open)
-        or blocks.any(other => entry.is_stopped_by(other, wanted, edge, changeover)) {
+    if entry.is_ever_closed(wanted, rules)
+        or blocks.any(other => entry.is_stopped_by(other, wanted, edge, rules)) {
       return
     }
 
@@ -125,13 +126,13 @@ fn PlannedBlock.next_step(self, edge: Edge, step: Step) -> Span? {
 }
 
 // Says whether any of `wanted` is outside opening hours on one of the block's coming dates.
-fn PlannedBlock.is_ever_closed(self, wanted: Span, open: OpeningHours) -> Bool {
-  claim result == any date in @coming_dates {
-    any minute in wanted.start..wanted.end { not is_open(open, date, minute) }
+fn PlannedBlock.is_ever_closed(self, wanted: Span, rules: Rules) -> Bool {
+  claim if rules.have_hours(@block.room, @coming_dates) {
+    result == is_closed(wanted.start, wanted.end, self, rules.clinic)
   }
 
   for date in @coming_dates {
-    hours = open[date]
+    hours = rules.opening_hours[date]
     for minute in wanted.start..wanted.end {
       if not covers(hours, minute) { return true }
     }
@@ -147,7 +148,7 @@ fn PlannedBlock.is_stopped_by(
   other: PlannedBlock,
   wanted: Span,
   edge: Edge,
-  changeover: Minute,
+  rules: Rules,
 ) -> Bool {
   hours = other.planned else return false
   minutes_left = match edge {
@@ -155,27 +156,21 @@ fn PlannedBlock.is_stopped_by(
     :end => hours.start - wanted.end
   }
 
-  is_too_close = 0 <= minutes_left < changeover and other.block.surgeon != @block.surgeon
+  is_too_close = 0 <= minutes_left < rules.changeover and other.block.surgeon != @block.surgeon
   (hours.overlap(wanted) > 0 or is_too_close)
     and @coming_dates.any(date => other.coming_dates.has(date))
 }
 
 // Once every edge has been served, a next step is one that was refused.
-fn PlannedBlock.obstacles(
-  self,
-  blocks: [PlannedBlock],
-  open: OpeningHours,
-  step: Step,
-  changeover: Minute,
-) -> Obstacles {
-  refused = Edge.all.filter_map(edge => @next_step(edge, step).map(wanted => (edge, wanted)))
+fn PlannedBlock.obstacles(self, blocks: [PlannedBlock], rules: Rules) -> Obstacles {
+  refused = Edge.all.filter_map(edge => @next_step(edge, rules.step).map(wanted => (edge, wanted)))
   in_the_way = blocks.filter(other => {
-    refused.any(((edge, wanted)) => @is_stopped_by(other, wanted, edge, changeover))
+    refused.any(((edge, wanted)) => @is_stopped_by(other, wanted, edge, rules))
   })
 
   surgeons = Set.of(in_the_way.map(other => other.block.surgeon))
   Obstacles {
-    is_closed: refused.any(((_, wanted)) => @is_ever_closed(wanted, open)),
+    is_closed: refused.any(((_, wanted)) => @is_ever_closed(wanted, rules)),
     surgeons: surgeons.keys().sorted_by(name => unicode.name_key(name)),
   }
 }

@@ -20,8 +20,7 @@ fn served(
   clinic: Clinic = monday_clinic(),
   changeover: Minute = 0,
 ) -> List<Text> {
-  room = clinic.rooms()[0]
-  share_out(edit blocks, Map.of(mondays, date => (date, room.hours(date))), 15, changeover)
+  share_out(edit blocks, Rules(clinic.rooms()[0], mondays, 15, changeover, proof_only(clinic)))
   blocks.map(entry => {
     var words: List<Text> = ["{entry.planned else panic("none is dropped")}"]
     if entry.stopped_by.is_closed { words.push("closed") }

@@ -1,4 +1,4 @@
-// The terms that the claims about a room's timetable use.
+// The terms that the claims about a timetable use, for one room's blocks or for a whole plan's.
 part of timetable
 
 pub spec fn PlannedBlock.holds(self, minute: Int) -> Bool {
@@ -40,22 +40,34 @@ spec fn PlannedBlock.has_moved_only(self, edge: Edge, was: PlannedBlock) -> Bool
   }
 }
 
-pub spec fn is_open(open: OpeningHours, date: Date, minute: Int) -> Bool {
-  open.get(date) is some(hours) and any span in hours { span.has(minute) }
+spec fn PlannedBlock.occupies(self, room: Str, date: Date, minute: Int) -> Bool {
+  @block.room == room and @coming_dates.has(date) and @holds(minute)
 }
 
-pub spec fn gains_are_free(blocks: [PlannedBlock], open: OpeningHours) -> Bool {
+// Says whether each minute that a block gains is open, and no other block's, on all of its dates.
+pub spec fn adds_only_free_time(blocks: [PlannedBlock], clinic: Clinic) -> Bool {
   every at, entry in blocks {
     every date in entry.coming_dates {
       every minute: Int {
         if entry.gains(minute) {
-          is_open(open, date, minute) and every other_at, other in blocks {
-            other_at == at or not (other.coming_dates.has(date) and other.holds(minute))
+          clinic.is_open(entry.block.room, date, minute) and every other_at, other in blocks {
+            other_at == at or not other.occupies(entry.block.room, date, minute)
           }
         }
       }
     }
   }
+}
+
+// Says whether two blocks are in one room, and share a coming date.
+spec fn are_neighbors(entry: PlannedBlock, other: PlannedBlock) -> Bool {
+  other.block.room == entry.block.room
+    and any date in entry.coming_dates { other.coming_dates.has(date) }
+}
+
+// Only these need a changeover between them.
+spec fn are_colleagues(entry: PlannedBlock, other: PlannedBlock) -> Bool {
+  other.block.surgeon != entry.block.surgeon and are_neighbors(entry, other)
 }
 
 // Says whether each edge of this block that has grown toward `other` is a changeover away from it.
@@ -66,36 +78,82 @@ pub spec fn PlannedBlock.keeps_clear_of(self, other: PlannedBlock, changeover: I
   }
 }
 
-pub spec fn gains_keep_clear(blocks: [PlannedBlock], changeover: Int) -> Bool {
+pub spec fn leaves_changeovers(blocks: [PlannedBlock], changeover: Int) -> Bool {
   every entry in blocks {
     every other in blocks {
-      if other.block.surgeon != entry.block.surgeon
-          and any date in entry.coming_dates { other.coming_dates.has(date) } {
-        entry.keeps_clear_of(other, changeover)
-      }
+      if are_colleagues(entry, other) { entry.keeps_clear_of(other, changeover) }
     }
   }
 }
 
-// Says whether the edge has all the steps that it needs, or can't have the next.
-pub spec fn PlannedBlock.is_served(
+// Says whether any minute from `start` to `end` is closed, on one of the block's dates.
+spec fn is_closed(start: Int, end: Int, entry: PlannedBlock, clinic: Clinic) -> Bool {
+  any date in entry.coming_dates {
+    any minute in start..end { not clinic.is_open(entry.block.room, date, minute) }
+  }
+}
+
+spec fn PlannedBlock.holds_any(self, start: Int, end: Int) -> Bool {
+  @planned is some(hours) and hours.start < end and start < hours.end
+}
+
+// Says whether the edge has all the steps that it needs, or its next is closed, taken or too close
+// to a colleague. No other spec function says why a step may be refused.
+spec fn PlannedBlock.is_served(
   self,
   edge: Edge,
   blocks: [PlannedBlock],
-  open: OpeningHours,
-  step: Step,
-  changeover: Minute,
+  clinic: Clinic,
+  step: Int,
+  changeover: Int,
 ) -> Bool {
-  wanted = @next_step(edge, step) else return true
-  @coming_dates.size == 0
-    or (any date in @coming_dates {
-      any minute in wanted.start..wanted.end { not is_open(open, date, minute) }
-    })
-    or any other in blocks {
-      margin = if other.block.surgeon == @block.surgeon { 0 } else { changeover }
-      other.planned is some(hours)
-        and hours.start < wanted.end + (if edge is :end { margin } else { 0 })
-        and wanted.start - (if edge is :start { margin } else { 0 }) < hours.end
-        and any date in @coming_dates { other.coming_dates.has(date) }
+  hours = @planned else return true
+  needs = @needs else return true
+  start = if edge is :start { hours.start - step } else { hours.end }
+  end = start + step
+  is_needed = if edge is :start { needs.start <= start } else { end <= needs.end }
+  if @coming_dates.size == 0 or not is_needed { return true }
+
+  is_taken = any other in blocks { are_neighbors(self, other) and other.holds_any(start, end) }
+  is_too_close = any other in blocks {
+    are_colleagues(self, other) and match edge {
+      :start => other.holds_any(start - changeover, end)
+      :end => other.holds_any(start, end + changeover)
     }
+  }
+
+  is_closed(start, end, self, clinic) or is_taken or is_too_close
+}
+
+pub spec fn withholds_no_step(
+  blocks: [PlannedBlock],
+  clinic: Clinic,
+  step: Int,
+  changeover: Int,
+) -> Bool {
+  every entry in blocks {
+    entry.is_served(:start, blocks, clinic, step, changeover)
+      and entry.is_served(:end, blocks, clinic, step, changeover)
+  }
+}
+
+// The rest apply the terms above to one room's rules.
+pub spec fn Rules.have_hours(self, room: Str, dates: [Date]) -> Bool {
+  every date in dates {
+    @opening_hours.get(date) is some(hours) and hours == @clinic.hours_on(room, date)
+  }
+}
+
+pub spec fn Rules.apply_to(self, blocks: [PlannedBlock]) -> Bool {
+  every entry in blocks {
+    entry.block.room == blocks[0].block.room and @have_hours(entry.block.room, entry.coming_dates)
+  }
+}
+
+pub spec fn Rules.are_kept_by(self, blocks: [PlannedBlock]) -> Bool {
+  adds_only_free_time(blocks, @clinic) and leaves_changeovers(blocks, @changeover)
+}
+
+spec fn Rules.have_served(self, entry: PlannedBlock, edge: Edge, blocks: [PlannedBlock]) -> Bool {
+  entry.is_served(edge, blocks, @clinic, @step, @changeover)
 }
