@@ -1,13 +1,13 @@
 // The next timetable: each block has what its advice leaves, and grows where its lists need it to.
-part plan_spec, plan_promises, plan_lemmas
+part plan_spec, plan_promises
 
 import time { Date }
-import ./block_use { Excuses }
 import ./clinic { Block, Clinic, Room }
 import ./day { RoomDay, Session }
+import ./history { History, counts_for_advice, is_sound_day }
 import ./lists
 import ./needs { is_often_reached, kept_hours, needed_hours, step_start }
-import ./report { BlockAdvice, Period, Policy, Report, analyze, counts_for_advice, is_sound_day }
+import ./report { BlockAdvice, Policy, Report, analyze }
 import ./span { Minute, Span }
 import ./timetable { PlannedBlock, adds_only_free_time, leaves_changeovers, withholds_no_step }
 
@@ -80,34 +80,6 @@ fn dates_after(through: Date) -> List<Date> {
   first.through(through.plus_days(7 * weeks_planned) else Date { year: 9999, month: 12, day: 31 })
 }
 
-// One room on one day of the period.
-data PastDay { date: Date, excuses: Excuses, reaches: Map<Session, Span> }
-
-fn past_days(
-  room: Room,
-  period: Period,
-  policy: Policy,
-  clinic: ProofOnly<Clinic>,
-) -> List<PastDay> {
-  proved require room.is_share_of(clinic)
-
-  claim succeeds == every date in period.dates() { is_sound_day(clinic, room.name, date) }
-  claim if succeeds {
-    are_past_days(result, clinic, policy, room.name, period.dates())
-  }
-
-  var past = List<PastDay>()
-  for at, date in period.first.through(period.last) {
-    invariant every done in period.dates()[..at] { is_sound_day(clinic, room.name, done) }
-    invariant are_past_days(past, clinic, policy, room.name, period.dates()[..at])
-
-    reaches = lists.reaches(room.day(date, policy.turnover_allowance), policy.gap)
-    past.push(PastDay { date, excuses: room.excuses(date, policy.notice_days), reaches })
-  }
-
-  past
-}
-
 fn plan_room(
   room: Room,
   findings: Report,
@@ -136,7 +108,8 @@ fn plan_room(
     withholds_no_step(result, clinic, policy.trims.step, policy.changeover)
   }
 
-  past = past_days(room, findings.period, policy, clinic)
+  history = History(room, findings.period, policy, clinic)
+  reaches = history.days.map(past => lists.reaches(past.day, policy.gap))
   coming = dates_after(through)
   var blocks = List<PlannedBlock>()
   for at, advised in findings.blocks {
@@ -153,10 +126,9 @@ fn plan_room(
     block = advised.block
     if block.room != room.name { continue }
     kept = kept_hours(block.span, advised.advice)
-    history = reaches_of(block, room, past)
-    proof history_is_from_records(block, room, past, clinic, policy, findings.period.dates())
-    prove history == reach_history(clinic, policy, block, findings.period.dates())
-    latest = history.last_items(policy.trims.lookback)
+    counted = history.sessions_that_count(block).map(index => reaches[index].get(block.session()))
+    prove counted == reach_history(clinic, policy, block, findings.period.dates())
+    latest = counted.last_items(policy.trims.lookback)
     blocks.push(PlannedBlock {
       block,
       coming_dates: coming.filter(date => room.has_session(block, date)),
@@ -169,21 +141,4 @@ fn plan_room(
   rules = timetable.Rules(room, coming, policy.trims.step, policy.changeover, clinic)
   timetable.share_out(edit blocks, rules)
   blocks
-}
-
-// Returns an item for each of the block's sessions that count, oldest first.
-fn reaches_of(block: Block, room: Room, past: [PastDay]) -> List<Span?> {
-  claim result == counted_reaches(block, room, past)
-
-  session = block.session()
-  var reaches = List<Span?>()
-  for at, day in past {
-    invariant reaches == counted_reaches(block, room, past[..at])
-
-    if room.has_session(block, day.date) and not day.excuses.covers_all_of(session) {
-      reaches.push(day.reaches.get(session))
-    }
-  }
-
-  reaches
 }

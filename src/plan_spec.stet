@@ -14,22 +14,6 @@ spec fn reach_on(clinic: Clinic, policy: Policy, room: Str, date: Date, session:
   reaches.get(session)
 }
 
-spec fn are_past_days(
-  past: [PastDay],
-  clinic: Clinic,
-  policy: Policy,
-  room: Str,
-  dates: [Date],
-) -> Bool {
-  past.size == dates.size and every at, day in past {
-    day.date == dates[at]
-      and day.excuses == clinic.excuses_on(room, day.date, policy.notice_days)
-      and every session: Session {
-        day.reaches.get(session) == reach_on(clinic, policy, room, day.date, session)
-      }
-  }
-}
-
 spec fn reach_history(clinic: Clinic, policy: Policy, block: Block, dates: [Date]) -> [Span?] {
   dates
     .filter(date => counts_for_advice(clinic, policy, block, date))

@@ -2,9 +2,10 @@
 part report_spec, report_promises, report_lemmas
 
 import time { Date, YearMonth }
-import ./block_use { BlockUse, Excuses, Mark, is_excused, marked_minutes }
+import ./block_use { BlockUse, Mark, is_excused, marked_minutes }
 import ./clinic { Block, Clinic, Room, Visit, calibrations_on, cases_on }
 import ./day { Case, RoomDay, spillover_minutes }
+import ./history { History, PastDay, counts_for_advice, is_sound_day }
 import ./room_use { Figure, RoomUse, figure_minutes }
 import ./span { Minute, minutes_per_day }
 import ./trims { Advice, Count, EmptyEdges, TrimRule }
@@ -159,23 +160,16 @@ fn Report.add_room(
       and @has_added_advice(old @blocks, room.blocks, clinic, through, policy)
   }
 
-  var room_use = RoomUse(), histories = List.filled(room.blocks.size, List<EmptyEdges>())
-  for at, date in @period.first.through(@period.last) {
-    invariant every done in dates[..at] { is_sound_day(clinic, room.name, done) }
+  history = History(room, @period, policy, clinic)
+  var room_use = RoomUse()
+  for at, past in history.days {
     invariant is_use_of_room(room_use, clinic, policy, room.name, dates[..at])
     invariant has_added_days(@surgeons, old @surgeons, dates[..at], room, clinic, policy)
-    invariant histories.size == room.blocks.size
-    invariant every index, block in room.blocks {
-      histories[index] == history_of(clinic, policy, block, dates[..at])
-    }
 
-    day = room.day(date, policy.turnover_allowance)
-    excuses = room.excuses(date, policy.notice_days)
-    room_use.add_day(day, excuses.calibrations)
-    add_spillover(edit @surgeons, day)
-    score_sessions(edit @surgeons, room, date, day, excuses)
-    extend_histories(edit histories, room, date, day, excuses)
-    proof one_more_day(clinic, policy, room, dates, at, day, excuses)
+    room_use.add_day(past.day, past.excuses.calibrations)
+    add_spillover(edit @surgeons, past.day)
+    score_sessions(edit @surgeons, room, past)
+    proof one_more_day(clinic, policy, room, dates, at, past)
   }
 
   @rooms[room.name] = room_use
@@ -183,11 +177,27 @@ fn Report.add_room(
     invariant @has_added_advice(old @blocks, room.blocks[..index], clinic, through, policy)
 
     if block.when.has_ended_by(through) { continue }
-    @blocks.push(BlockAdvice {
-      block,
-      advice: trims.advise(block.span, histories[index], policy.trims),
-      sessions_looked_at: min(histories[index].size, policy.trims.lookback),
-    })
+    @blocks.push(advice_for(block, history))
+  }
+}
+
+fn advice_for(block: Block, history: History) -> BlockAdvice {
+  proved require block.room == history.room.name
+
+  claim result.block == block
+  claim is_from_history(result, history.clinic, history.policy, history.period)
+
+  edges = history.sessions_that_count(block).map(at => {
+    past = history.days[at]
+    EmptyEdges.of_span(past.day, block.span, past.excuses.calibrations)
+  })
+
+  prove edges == history_of(history.clinic, history.policy, block, history.period.dates())
+  rule = history.policy.trims
+  BlockAdvice {
+    block,
+    advice: trims.advise(block.span, edges, rule),
+    sessions_looked_at: min(edges.size, rule.lookback),
   }
 }
 
@@ -203,56 +213,15 @@ fn add_spillover(edit surgeons: Map<Text, SurgeonUse>, day: RoomDay) {
   }
 }
 
-fn score_sessions(
-  edit surgeons: Map<Text, SurgeonUse>,
-  room: Room,
-  date: Date,
-  day: RoomDay,
-  excuses: Excuses,
-) {
-  claim has_added_sessions(surgeons, old surgeons, room.blocks, room, date, day, excuses)
+fn score_sessions(edit surgeons: Map<Text, SurgeonUse>, room: Room, past: PastDay) {
+  claim has_added_sessions(surgeons, old surgeons, room.blocks, room, past)
 
   for at, block in room.blocks {
-    invariant has_added_sessions(
-      surgeons,
-      old surgeons,
-      room.blocks[..at],
-      room,
-      date,
-      day,
-      excuses,
-    )
+    invariant has_added_sessions(surgeons, old surgeons, room.blocks[..at], room, past)
 
-    if not room.has_session(block, date) { continue }
-    use = BlockUse.of_session(day, block.session(), excuses)
-    surgeons.get_or_insert(block.surgeon, SurgeonUse {}).add(date.year_month(), use)
-  }
-}
-
-// There's a history for each of the room's blocks.
-fn extend_histories(
-  edit histories: [List<EmptyEdges>],
-  room: Room,
-  date: Date,
-  day: RoomDay,
-  excuses: Excuses,
-) {
-  require histories.size == room.blocks.size
-
-  claim every index, block in room.blocks {
-    if room.has_session(block, date)
-        and EmptyEdges.of_session(day, block.session(), excuses) is some(edges) {
-      histories[index] == (old histories)[index] + [edges]
-    } else {
-      histories[index] == (old histories)[index]
-    }
-  }
-
-  for index, block in room.blocks {
-    if not room.has_session(block, date) { continue }
-    if EmptyEdges.of_session(day, block.session(), excuses) is some(edges) {
-      histories[index].push(edges)
-    }
+    if not room.has_session(block, past.date) { continue }
+    use = BlockUse.of_session(past.day, block.session(), past.excuses)
+    surgeons.get_or_insert(block.surgeon, SurgeonUse {}).add(past.date.year_month(), use)
   }
 }
 

@@ -19,17 +19,14 @@ spec fn has_added_sessions(
   was: Map<Text, SurgeonUse>,
   blocks: [Block],
   room: Room,
-  date: Date,
-  day: RoomDay,
-  excuses: Excuses,
+  past: PastDay,
 ) -> Bool {
   (every name: Text {
     reported_spillover(name, now) == reported_spillover(name, was)
   })
     and every cell: Cell {
       reported(cell, now)
-        == reported(cell, was)
-          + blocks.sum(block => added_to(cell, room, block, date, day, excuses))
+        == reported(cell, was) + blocks.sum(block => added_to(cell, room, block, past))
     }
 }
 
@@ -51,17 +48,10 @@ spec fn has_added_days(
     }
 }
 
-spec fn added_to(
-  cell: Cell,
-  room: Room,
-  block: Block,
-  date: Date,
-  day: RoomDay,
-  excuses: Excuses,
-) -> Int {
-  if block.surgeon != cell.surgeon or not room.has_session(block, date) { return 0 }
-  if cell.month is some(only) and only != date.year_month() { return 0 }
-  marked_minutes(cell.kind, day, block.session(), excuses, block.span.end)
+spec fn added_to(cell: Cell, room: Room, block: Block, past: PastDay) -> Int {
+  if block.surgeon != cell.surgeon or not room.has_session(block, past.date) { return 0 }
+  if cell.month is some(only) and only != past.date.year_month() { return 0 }
+  marked_minutes(cell.kind, past.day, block.session(), past.excuses, block.span.end)
 }
 
 spec fn Report.has_added_advice(
@@ -119,21 +109,19 @@ proof fn one_more_day(
   room: Room,
   dates: [Date],
   at: Int,
-  day: RoomDay,
-  excuses: Excuses,
+  past: PastDay,
 ) {
-  require room.is_share_of(clinic), 0 <= at < dates.size
-  require day == clinic.day_of(room.name, dates[at], policy.turnover_allowance)
-  require excuses == clinic.excuses_on(room.name, dates[at], policy.notice_days)
+  require room.is_share_of(clinic), 0 <= at < dates.size, past.date == dates[at]
+  require past.day == clinic.day_of(room.name, dates[at], policy.turnover_allowance)
+  require past.excuses == clinic.excuses_on(room.name, dates[at], policy.notice_days)
 
   claim every cell: Cell {
     block_minutes(cell, clinic, policy, room.blocks, dates[..at + 1])
       == block_minutes(cell, clinic, policy, room.blocks, dates[..at])
-        + room.blocks.sum(block => added_to(cell, room, block, dates[at], day, excuses))
+        + room.blocks.sum(block => added_to(cell, room, block, past))
   } by {
     prove every block in room.blocks {
-      added_to(cell, room, block, dates[at], day, excuses)
-        == session_minutes(cell, clinic, policy, block, dates[at])
+      added_to(cell, room, block, past) == session_minutes(cell, clinic, policy, block, dates[at])
     }
   }
 }

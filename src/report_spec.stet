@@ -23,10 +23,6 @@ internal spec fn Period.dates(self) -> [Date] {
   @first.through(@last)
 }
 
-internal spec fn is_sound_day(clinic: Clinic, room: Str, date: Date) -> Bool {
-  clinic.has_no_clash(room, date) and clinic.releases_are_held(room, date)
-}
-
 spec fn room_minutes(figure: Figure, clinic: Clinic, policy: Policy, room: Str, date: Date) -> Int {
   day = clinic.day_of(room, date, policy.turnover_allowance) else return 0
   figure_minutes(figure, day, calibrations_on(clinic.calibrations, room, date), minutes_per_day)
@@ -109,25 +105,12 @@ spec fn spillover_in(
   })
 }
 
-// Says whether the block has a session on this date, and some of it isn't excused.
-internal spec fn counts_for_advice(
-  clinic: Clinic,
-  policy: Policy,
-  block: Block,
-  date: Date,
-) -> Bool {
-  excuses = clinic.excuses_on(block.room, date, policy.notice_days)
-  clinic.takes_place(block.when, date) and any minute in block.span.start..block.span.end {
-    not is_excused(excuses, block.surgeon, minute)
-  }
-}
-
 spec fn edges_on(clinic: Clinic, policy: Policy, block: Block, date: Date) -> EmptyEdges {
   // A session that counts, in a clinic that isn't refused, never falls back on this.
   nothing = EmptyEdges { start: 0, end: 0 }
   day = clinic.day_of(block.room, date, policy.turnover_allowance) else return nothing
   excuses = clinic.excuses_on(block.room, date, policy.notice_days)
-  EmptyEdges.of_session(day, block.session(), excuses) else nothing
+  EmptyEdges.of_span(day, block.span, excuses.calibrations)
 }
 
 spec fn history_of(clinic: Clinic, policy: Policy, block: Block, dates: [Date]) -> [EmptyEdges] {

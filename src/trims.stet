@@ -1,6 +1,5 @@
 // Which starts and ends of a recurring block are regularly empty.
-import ./block_use { Excuses, is_excused }
-import ./day { RoomDay, Session }
+import ./day { RoomDay }
 import ./span { Minute, Span, covers, minutes_per_day }
 
 pub type Count = Int where it >= 1, "must be at least 1"
@@ -28,22 +27,7 @@ fn is_empty(day: RoomDay, calibrations: [Span], minute: Int) -> Bool {
   day.activity(minute) is :idle and not covers(calibrations, minute)
 }
 
-// Returns what a session shows about its block, or none if it's passed over.
-pub fn EmptyEdges.of_session(day: RoomDay, session: Session, excuses: Excuses) -> EmptyEdges? {
-  // Whatever cases took place, a session is passed over exactly when all of it is excused.
-  claim (result is none) == every minute in session.span.start..session.span.end {
-    is_excused(excuses, session.surgeon, minute)
-  }
-
-  claim if result is some(edges) {
-    edges == EmptyEdges.of_span(day, session.span, excuses.calibrations)
-  }
-
-  if excuses.covers_all_of(session) { return none }
-  EmptyEdges.of_span(day, session.span, excuses.calibrations)
-}
-
-fn EmptyEdges.of_span(day: RoomDay, session: Span, calibrations: [Span]) -> EmptyEdges {
+pub fn EmptyEdges.of_span(day: RoomDay, session: Span, calibrations: [Span]) -> EmptyEdges {
   claim result.start <= session.length() and result.end <= session.length()
   claim every minute in session.start..session.start + result.start {
     is_empty(day, calibrations, minute)
