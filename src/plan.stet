@@ -2,14 +2,16 @@
 part plan_spec, plan_promises
 
 import time { Date }
-import ./clinic { Block, Clinic, Room }
+import ./clinic { Block, Clinic }
 import ./day { RoomDay, Session }
-import ./history { History, counts_for_advice, is_sound_day }
+import ./history { History, counts_for_advice }
 import ./lists
 import ./needs { is_often_reached, kept_hours, needed_hours, step_start }
 import ./report { BlockAdvice, Policy, Report, analyze }
 import ./span { Minute, Span }
-import ./timetable { PlannedBlock, adds_only_free_time, leaves_changeovers, withholds_no_step }
+import ./timetable {
+  PlannedBlock, Rules, adds_only_free_time, leaves_changeovers, withholds_no_step,
+}
 
 pub const weeks_planned = 52
 
@@ -66,7 +68,8 @@ pub fn make_plan(clinic: Clinic, through: Date, policy: Policy = Policy {}) -> P
 
     // No block so far is in this room, so none can clash with those that are added.
     prove every entry in blocks { entry.block.room != room.name }
-    blocks.append(plan_room(room, findings, through, policy, proof_only(clinic)))
+    history = History(room, findings.period, policy, proof_only(clinic))
+    blocks.append(plan_room(history, findings, through))
   }
 
   Plan { report: findings, blocks }
@@ -80,65 +83,63 @@ fn dates_after(through: Date) -> List<Date> {
   first.through(through.plus_days(7 * weeks_planned) else Date { year: 9999, month: 12, day: 31 })
 }
 
-fn plan_room(
-  room: Room,
-  findings: Report,
-  through: Date,
-  policy: Policy,
-  clinic: ProofOnly<Clinic>,
-) -> List<PlannedBlock> {
-  proved require room.is_share_of(clinic)
+fn plan_room(history: History, findings: Report, through: Date) -> List<PlannedBlock> {
+  proved require history.period == findings.period
 
-  claim succeeds == every date in findings.period.dates() { is_sound_day(clinic, room.name, date) }
-  claim if succeeds {
-    every advised in findings.blocks {
-      if advised.block.room == room.name { is_planned(advised.block, result) }
-    }
-  }
+  claim are_room_entries(result, findings.blocks, history, findings, through)
+  claim adds_only_free_time(result, history.clinic)
+  claim leaves_changeovers(result, history.policy.changeover)
+  claim withholds_no_step(
+    result, history.clinic, history.policy.trims.step, history.policy.changeover,
+  )
 
-  claim if succeeds {
-    every entry in result {
-      entry.block.room == room.name and is_from_records(entry, findings, clinic, through, policy)
-    }
-  }
+  policy = history.policy
+  rules =
+    Rules(history.room, dates_after(through), policy.trims.step, policy.changeover, history.clinic)
+  var blocks = blocks_before_growth(history, findings, through)
+  timetable.share_out(edit blocks, rules)
+  blocks
+}
 
-  claim if succeeds { adds_only_free_time(result, clinic) }
-  claim if succeeds { leaves_changeovers(result, policy.changeover) }
-  claim if succeeds {
-    withholds_no_step(result, clinic, policy.trims.step, policy.changeover)
-  }
+// Returns the room's blocks with their needs, each planned for just what its advice leaves.
+fn blocks_before_growth(history: History, findings: Report, through: Date) -> List<PlannedBlock> {
+  proved require history.period == findings.period
 
-  history = History(room, findings.period, policy, clinic)
-  reaches = history.days.map(past => lists.reaches(past.day, policy.gap))
+  claim are_room_entries(result, findings.blocks, history, findings, through)
+  claim every entry in result { entry.planned == entry.kept }
+
+  reaches_by_day = history.days.map(past => lists.reaches(past.day, history.policy.gap))
   coming = dates_after(through)
   var blocks = List<PlannedBlock>()
   for at, advised in findings.blocks {
-    invariant every done in findings.blocks[..at] {
-      if done.block.room == room.name { is_planned(done.block, blocks) }
-    }
-
-    invariant every entry in blocks {
-      entry.block.room == room.name
-        and entry.planned == entry.kept
-        and is_from_records(entry, findings, clinic, through, policy)
-    }
+    invariant are_room_entries(blocks, findings.blocks[..at], history, findings, through)
+    invariant every entry in blocks { entry.planned == entry.kept }
 
     block = advised.block
-    if block.room != room.name { continue }
+    if block.room != history.room.name { continue }
     kept = kept_hours(block.span, advised.advice)
-    counted = history.sessions_that_count(block).map(index => reaches[index].get(block.session()))
-    prove counted == reach_history(clinic, policy, block, findings.period.dates())
-    latest = counted.last_items(policy.trims.lookback)
+    reaches = reaches_of(block, history, reaches_by_day)
+    latest = reaches.last_items(history.policy.trims.lookback)
     blocks.push(PlannedBlock {
       block,
-      coming_dates: coming.filter(date => room.has_session(block, date)),
+      coming_dates: coming.filter(date => history.room.has_session(block, date)),
       kept,
-      needs: kept.map(hours => needed_hours(block.span, hours, latest, policy.trims)),
+      needs: kept.map(hours => needed_hours(block.span, hours, latest, history.policy.trims)),
       planned: kept,
     })
   }
 
-  rules = timetable.Rules(room, coming, policy.trims.step, policy.changeover, clinic)
-  timetable.share_out(edit blocks, rules)
   blocks
+}
+
+// Returns an item for each of the block's sessions that count, which is none if it had no list.
+fn reaches_of(block: Block, history: History, reaches_by_day: [Map<Session, Span>]) -> List<Span?> {
+  proved require block.room == history.room.name
+
+  claim if are_daily_reaches(reaches_by_day, history) {
+    result == reach_history(history.clinic, history.policy, block, history.period.dates())
+  }
+
+  session = block.session()
+  history.sessions_that_count(block).map(at => reaches_by_day[at].get(session))
 }

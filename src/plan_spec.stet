@@ -14,6 +14,15 @@ spec fn reach_on(clinic: Clinic, policy: Policy, room: Str, date: Date, session:
   reaches.get(session)
 }
 
+spec fn are_daily_reaches(reaches_by_day: [Map<Session, Span>], history: History) -> Bool {
+  reaches_by_day.size == history.days.size and every at, past in history.days {
+    every session: Session {
+      reaches_by_day[at].get(session)
+        == reach_on(history.clinic, history.policy, history.room.name, past.date, session)
+    }
+  }
+}
+
 spec fn reach_history(clinic: Clinic, policy: Policy, block: Block, dates: [Date]) -> [Span?] {
   dates
     .filter(date => counts_for_advice(clinic, policy, block, date))
@@ -44,5 +53,23 @@ spec fn is_from_records(
     and entry.is_within_needs()
     and if entry.kept is some(kept) {
       entry.needs == needed_hours(block.span, kept, latest, policy.trims)
+    }
+}
+
+// Says whether each of the room's blocks in `advice` has an entry, and every entry is the room's.
+spec fn are_room_entries(
+  entries: [PlannedBlock],
+  advice: [BlockAdvice],
+  history: History,
+  findings: Report,
+  through: Date,
+) -> Bool {
+  room = history.room.name
+  (every advised in advice {
+    if advised.block.room == room { is_planned(advised.block, entries) }
+  })
+    and every entry in entries {
+      entry.block.room == room
+        and is_from_records(entry, findings, history.clinic, through, history.policy)
     }
 }
