@@ -23,8 +23,7 @@ pub fn read_clinic(files: Files) -> Clinic fails BadLine { records.read_clinic(f
 // Reports on the `policy.months` that end with `through`, as far as the log of cases covers them.
 pub fn analyze(take clinic: Clinic, through: Date, policy: Policy = Policy {}) -> Report
     fails BadRecord | NoCases {
-  asked = report.months_asked_for(through, policy.months)
-  report.analyze(respelling.respelled(clinic, asked), through, policy)
+  report.analyze(with_names_matched(clinic, through, policy), through, policy)
 }
 
 // Lays a report out as the command prints it.
@@ -33,12 +32,15 @@ pub fn as_text(findings: Report) -> Text { layout.as_text(findings) }
 // Plans the 52 weeks after `through`. The plan holds the report that `analyze` gives.
 pub fn make_plan(take clinic: Clinic, through: Date, policy: Policy = Policy {}) -> Plan
     fails BadRecord | NoCases {
-  asked = report.months_asked_for(through, policy.months)
-  plan.make_plan(respelling.respelled(clinic, asked), through, policy)
+  plan.make_plan(with_names_matched(clinic, through, policy), through, policy)
 }
 
 // Lays out a plan's report and then the plan, as the command does with --plan.
 pub fn plan_as_text(next: Plan) -> Text { layout.plan_as_text(next) }
+
+fn with_names_matched(take clinic: Clinic, through: Date, policy: Policy) -> Clinic {
+  respelling.before_reporting(clinic, report.months_asked_for(through, policy.months))
+}
 
 // The records
 pub type Files = records.Files

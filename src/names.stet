@@ -46,6 +46,12 @@ pub fn Spellings.new() -> Spellings { Spellings { by_key: Map(), by_spelling: Ma
 
 pub spec fn Spellings.is_usual(self, name: Str) -> Bool { @by_key.get(key_of(name)) == name }
 
+pub spec fn Spellings.keeps_all_of(self, earlier: Spellings) -> Bool {
+  every name: Text {
+    if earlier.is_usual(name) { @is_usual(name) }
+  }
+}
+
 // The name isn't a second spelling of one that's known.
 pub spec fn Spellings.agrees_with(self, name: Str) -> Bool {
   @is_usual(name) or not @by_key.has(key_of(name))
@@ -53,14 +59,24 @@ pub spec fn Spellings.agrees_with(self, name: Str) -> Bool {
 
 pub fn Spellings.usual(edit self, name: Str) -> Text {
   claim key_of(result) == key_of(name) and @is_usual(result)
-  claim every other: Text {
-    if (old self).is_usual(other) { @is_usual(other) }
-  }
+  claim @keeps_all_of(old self)
 
   if @by_spelling.get(name) is some(known) { return known }
   first: Text = @by_key.get_or_insert(key_of(name), name)
   @by_spelling[name] = first
   first
+}
+
+// This is `usual` in place. Most names are already right, and so needn't be copied.
+pub fn Spellings.respell(edit self, edit name: Text) {
+  claim key_of(name) == key_of(old name) and @is_usual(name)
+  claim @keeps_all_of(old self)
+
+  if @by_spelling.get(name) is some(known) {
+    if known != name { name = known }
+  } else {
+    name = @usual(name)
+  }
 }
 
 // This is `usual` for a record that has no say in the spelling. A new name is left as it is.

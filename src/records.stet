@@ -1,6 +1,6 @@
 // Reads a clinic's records from the text of its CSV files. README.md lists their columns.
 import ./clinic { Block, Calibration, Clinic, Opening, Release, Visit }
-import ./names { Spellings }
+import ./respelling
 import ./sheet { read_rows }
 import ./span { whole_day }
 
@@ -14,44 +14,32 @@ pub data Files {
 }
 
 pub fn read_clinic(files: Files) -> Clinic {
-  var rooms = Spellings(), surgeons = Spellings()
-
   opening_columns = ["room", "weekday", "weeks", "start", "end", "from", "until"]
   openings = read_rows("rooms.csv", files.rooms, opening_columns, row => Opening {
-    room: rooms.usual(row.name("room")),
+    room: row.name("room"),
     when: row.recurrence(),
     span: row.span("start", "end"),
   })
 
   block_columns = ["surgeon", "room", "weekday", "weeks", "start", "end", "from", "until"]
   blocks = read_rows("blocks.csv", files.blocks, block_columns, row => Block {
-    surgeon: surgeons.usual(row.name("surgeon")),
-    room: rooms.usual(row.name("room")),
+    surgeon: row.name("surgeon"),
+    room: row.name("room"),
     when: row.recurrence(),
     span: row.span("start", "end"),
   })
 
   holidays = read_rows("holidays.csv", files.holidays, ["date"], row => row.date("date"))
 
-  holders = Set.of(blocks.map(block => block.surgeon))
   visits = read_rows(
     "cases.csv",
     files.cases,
     ["room", "date", "entry", "exit"],
-    row => {
-      var visit = Visit {
-        room: rooms.usual(row.name("room")),
-        date: row.date("date"),
-        span: row.span("entry", "exit"),
-      }
-
-      if row.is_blank("surgeon") { return visit }
-
-      // A guest's name stays as it's written, until it's known which months are asked for.
-      written = row.name("surgeon")
-      name = surgeons.usual(written)
-      visit.surgeon = if holders.has(name) { name } else { written }
-      visit
+    row => Visit {
+      room: row.name("room"),
+      date: row.date("date"),
+      span: row.span("entry", "exit"),
+      surgeon: if row.is_blank("surgeon") { none } else { row.name("surgeon") },
     },
     optional: ["surgeon"],
   )
@@ -62,7 +50,7 @@ pub fn read_clinic(files: Files) -> Clinic {
     files.calibrations,
     calibration_columns,
     row => Calibration {
-      room: rooms.usual(row.name("room")),
+      room: row.name("room"),
       date: row.date("date"),
       span: row.span("start", "end"),
     },
@@ -70,8 +58,8 @@ pub fn read_clinic(files: Files) -> Clinic {
 
   release_columns = ["surgeon", "room", "date", "start", "end", "notified"]
   releases = read_rows("releases.csv", files.releases, release_columns, row => Release {
-    surgeon: surgeons.usual(row.name("surgeon")),
-    room: rooms.usual(row.name("room")),
+    surgeon: row.name("surgeon"),
+    room: row.name("room"),
     date: row.date("date"),
     span: if row.is_blank("start") and row.is_blank("end") {
       whole_day
@@ -81,5 +69,5 @@ pub fn read_clinic(files: Files) -> Clinic {
     notified: row.date("notified"),
   })
 
-  Clinic { openings, blocks, holidays, visits, calibrations, releases }
+  respelling.after_reading(Clinic { openings, blocks, holidays, visits, calibrations, releases })
 }

@@ -1,4 +1,4 @@
-// The library's entry point: `analyze` turns a clinic's records into a report.
+// Turns a clinic's records into a report. Each name has to have one spelling by now.
 part report_spec, report_promises, report_lemmas
 
 import time { Date, YearMonth }
