@@ -2,6 +2,7 @@
 import unicode { Align }
 import ./block_use { BlockUse }
 import ./clinic { Block }
+import ./names
 import ./plan { Plan, weeks_planned }
 import ./report { BlockAdvice, Report }
 import ./span { Span }
@@ -87,7 +88,7 @@ fn block_table(title: Str, headings: [Text], entries: [BlockRow]) -> Text {
   for entry in entries { copies.increment(as_printed(label(entry.block))) }
 
   var rows: List<List<Text>> = [["Surgeon", "Room", "Block"] + headings]
-  for entry in entries.sorted_by(entry => unicode.name_key(entry.block.surgeon)) {
+  for entry in entries.sorted_by(entry => names.sort_key(entry.block.surgeon)) {
     var cells = label(entry.block)
     if copies[as_printed(cells)] > 1 and entry.block.when.first is some(first) {
       cells[2] += " from {first}"
@@ -137,7 +138,7 @@ fn stopped_by(obstacles: Obstacles) -> Text {
 }
 
 fn surgeon_names(report: Report) -> List<Text> {
-  report.surgeons.keys().sorted_by(name => unicode.name_key(name))
+  report.surgeons.keys().sorted_by(name => names.sort_key(name))
 }
 
 fn number_row(name: Text, numbers: [Int]) -> List<Text> {

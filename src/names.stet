@@ -1,4 +1,4 @@
-// Decides when two spellings name the same surgeon, or the same room.
+// Decides when two spellings name the same surgeon, or the same room, and how names are ordered.
 import unicode
 
 const dot_above: Char = '\u{307}'
@@ -13,6 +13,10 @@ pub fn key_of(name: Str) -> Text {
   with_plain_i(unicode.name_key(unicode.words(visible).join(" ")))
 }
 
+// Surgeons are listed in the order of this key. Unlike `key_of`, it keeps a name's inner spaces and
+// marks and its form of i, so one can't stand in for the other without moving rows.
+pub fn sort_key(name: Str) -> Text { unicode.name_key(name) }
+
 // Turkish pairs i with İ and ı with I, so the four count as one letter. In lower case, İ is an i
 // with a second dot, which may come after other accents.
 fn with_plain_i(lower: Str) -> Text {
@@ -25,9 +29,19 @@ fn with_plain_i(lower: Str) -> Text {
   plain
 }
 
-// These are the zero-width characters, the direction marks and the soft hyphen.
+// Pasted text may bring zero-width spaces, direction marks and soft hyphens, which nobody can see
+// to remove.
+fn is_stray_mark(character: Char) -> Bool { unicode.category(character) is :format }
+
+// Matching ignores more than stray marks. Variation selectors, for one, can't be seen either.
 fn is_invisible(character: Char) -> Bool {
-  unicode.category(character) is :format or unicode.is_default_ignorable(character)
+  is_stray_mark(character) or unicode.is_default_ignorable(character)
+}
+
+// This leaves the other invisible characters, since its result may be printed as a name, and a
+// variation selector at the end chooses how the last letter is drawn.
+pub fn trimmed(text: Str) -> Str {
+  unicode.trim_where(text, character => character.is_space() or is_stray_mark(character))
 }
 
 pub fn is_blank(text: Str) -> Bool {

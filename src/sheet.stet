@@ -1,7 +1,6 @@
 // Reads the cells of one CSV file as names, dates, spans and recurrences.
 import csv
 import time { Date }
-import unicode
 import ./names
 import ./recurrence { Recurrence, WeekOfMonth, Weekday, Weeks }
 import ./span { Minute, Span, parse_time }
@@ -73,7 +72,7 @@ fn Row.next(edit self) -> Bool {
 
 fn Row.read_header(edit self, required: [Str], optional: [Str]) {
   headings: List<Text> = if @next() {
-    @reader.row.map(cell => trimmed(cell).lower_ascii())
+    @reader.row.map(cell => names.trimmed(cell).lower_ascii())
   } else {
     []
   }
@@ -87,15 +86,10 @@ fn Row.read_header(edit self, required: [Str], optional: [Str]) {
   }
 }
 
-// Pasted text may bring zero-width spaces and direction marks, which nobody can see to remove.
-fn trimmed(text: Str) -> Str {
-  unicode.trim_where(text, c => c.is_space() or unicode.category(c) is :format)
-}
-
 fn Row.bad(self, problem: Str) -> BadLine { BadLine { file: @file, line: @line, problem } }
 
 fn Row.cell(self, column: Str) -> Str {
-  if @positions[column] is some(at) { trimmed(@reader.row[at]) } else { "" }
+  if @positions[column] is some(at) { names.trimmed(@reader.row[at]) } else { "" }
 }
 
 pub fn Row.is_blank(self, column: Str) -> Bool { names.is_blank(@cell(column)) }

@@ -2,8 +2,8 @@
 part timetable_spec
 
 import time { Date }
-import unicode
 import ./clinic { Block, Clinic, Room }
+import ./names
 import ./span { Minute, Span, covers }
 import ./trims { Step }
 
@@ -171,6 +171,6 @@ fn PlannedBlock.obstacles(self, blocks: [PlannedBlock], rules: Rules) -> Obstacl
   surgeons = Set.of(in_the_way.map(other => other.block.surgeon))
   Obstacles {
     is_closed: refused.any(((_, wanted)) => @is_ever_closed(wanted, rules)),
-    surgeons: surgeons.keys().sorted_by(name => unicode.name_key(name)),
+    surgeons: surgeons.keys().sorted_by(name => names.sort_key(name)),
   }
 }
