@@ -12,14 +12,20 @@ pub BadLine is Shown {
   fn text(self) -> Text { "{@file}, line {@line}: {@problem}" }
 }
 
-pub type Row {
-  file: Str,
-  lines: List<Str>,
-  lines_read: Size = 0,
-  line: Int = 1,
-  reader: csv.LineReader,
-  positions: Map<Text, Int?> = Map(),  // none for an optional column that the file doesn't have
+// Lines are numbered from 1, and blank ones count.
+data Place { file: Str, line: Int }
+
+fn Place.bad(self, problem: Str) -> BadLine { BadLine { file: @file, line: @line, problem } }
+
+fn Place.lacks(self, column: Str) -> BadLine { @bad("there's no column called {column}") }
+
+data Header {
+  width: Int,
+  positions: Map<Text, Int?>,  // none for an optional column that the file doesn't have
 }
+
+// The cells of one line below the header.
+pub type Row { place: Place, header: read Header, cells: [Text] }
 
 // Reads each row that isn't blank. The header needs `columns`, in any order. Any others are
 // ignored, unless they're among the `optional` ones.
@@ -32,64 +38,67 @@ pub fn read_rows<T: Owned>(
 ) -> List<T> {
   // csv.named_line_reader would refuse a repeated heading even among the ignored columns. The
   // text is already in memory, so a row may be as long as all of it.
-  reader = csv.line_reader_with(csv.Options {
+  var reader = csv.line_reader_with(csv.Options {
     leniency: csv.Leniency { trim_around_quotes: true },
     max_row_bytes: Size.largest(),
   })
 
-  var row = Row { file, lines: text.lines(), reader }, items = List<T>()
-  row.read_header(columns, optional)
-  width = row.reader.row.size
-  while row.next() {
-    if row.reader.row.size != width {
-      fail row.bad("a row has a different number of cells than the header")
+  lines = text.lines()
+  top = lines.find_where(line => not is_blank_line(line))
+    else fail Place { file, line: 1 }.lacks(columns[0])
+  header_place = Place { file, line: top + 1 }
+  split_line(edit reader, lines[top], header_place)
+  header = Header(reader.row, columns, optional, header_place)
+
+  var items = List<T>()
+  for at in top + 1..lines.size {
+    if is_blank_line(lines[at]) { continue }
+    place = Place { file, line: at + 1 }
+    split_line(edit reader, lines[at], place)
+    cells = reader.row
+    if cells.size != header.width {
+      fail place.bad("a row has a different number of cells than the header")
     }
 
-    if not row.reader.row.all(cell => names.is_blank(cell)) { items.push(read(row)) }
+    if not cells.all(cell => names.is_blank(cell)) {
+      items.push(read(Row { place, header, cells }))
+    }
   }
 
   items
 }
 
-// Moves to the next line that isn't blank, or returns false if there's none. A row is always one
-// line. CSV lets a quoted cell run on, but then two stray quotes swallow the rows between them.
-fn Row.next(edit self) -> Bool {
-  while @lines_read < @lines.size {
-    text = @lines[@lines_read]
-    @lines_read += 1
-    if text.bytes.all(byte => byte is ' ' | '\t') { continue }
-    @line = @lines_read
-    match @reader.add_line(text) {
-      :invalid(kind) => fail @bad("{kind.message()}")
-      // A lone CR can only be inside quotes here, and an editor shows it as the end of a line.
-      :row if not text.has('\r') => return true
-      else => fail @bad("{csv.ErrorKind.unclosed_quote.message()}")
-    }
-  }
+fn is_blank_line(line: Str) -> Bool { line.bytes.all(byte => byte is ' ' | '\t') }
 
-  false
+// Leaves the line's cells in `reader.row`. A row is always one line. CSV lets a quoted cell run on,
+// but then two stray quotes swallow the rows between them.
+fn split_line(edit reader: csv.LineReader, line: Str, place: Place) {
+  match reader.add_line(line) {
+    :invalid(kind) => fail place.bad("{kind.message()}")
+    // A lone CR can only be inside quotes here, and an editor shows it as the end of a line.
+    :row if not line.has('\r') => {}
+    else => fail place.bad("{csv.ErrorKind.unclosed_quote.message()}")
+  }
 }
 
-fn Row.read_header(edit self, required: [Str], optional: [Str]) {
-  headings: List<Text> = if @next() {
-    @reader.row.map(cell => names.trimmed(cell).lower_ascii())
-  } else {
-    []
-  }
-
+fn Header.new(cells: [Text], required: [Str], optional: [Str], place: Place) -> Header {
+  headings = cells.map(cell => names.trimmed(cell).lower_ascii())
+  var positions = Map<Text, Int?>()
   for column in required + optional {
     copies = headings.count(heading => heading == column)
-    if copies > 1 { fail @bad("two columns have the same name") }
-    if copies == 0 and required.has(column) { fail @bad("there's no column called {column}") }
+    if copies > 1 { fail place.bad("two columns have the same name") }
+    if copies == 0 and required.has(column) { fail place.lacks(column) }
 
-    @positions[column] = headings.find_where(heading => heading == column)
+    positions[column] = headings.find_where(heading => heading == column)
   }
+
+  Header { width: cells.size, positions }
 }
 
-fn Row.bad(self, problem: Str) -> BadLine { BadLine { file: @file, line: @line, problem } }
+fn Row.bad(self, problem: Str) -> BadLine { @place.bad(problem) }
 
 fn Row.cell(self, column: Str) -> Str {
-  if @positions[column] is some(at) { names.trimmed(@reader.row[at]) } else { "" }
+  if @header.positions[column] is some(at) { names.trimmed(@cells[at]) } else { "" }
 }
 
 pub fn Row.is_blank(self, column: Str) -> Bool { names.is_blank(@cell(column)) }
