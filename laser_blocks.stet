@@ -47,7 +47,7 @@ pub type Files = records.Files
 pub type Clinic = clinics.Clinic
 pub type Opening = clinics.Opening
 pub type Block = clinics.Block
-pub type Visit = clinics.Visit
+pub type Visit = clinics.Visit  // a case as it's logged, with its room and date
 pub type Calibration = clinics.Calibration
 pub type Release = clinics.Release
 pub type Recurrence = recurrence.Recurrence
@@ -88,5 +88,5 @@ pub type NoCases = report.NoCases
 // A single day
 pub type RoomDay = day.RoomDay
 pub type Session = day.Session
-pub type Case = day.Case
+pub type Case = day.Case  // a `Visit` within its room's day
 pub type Activity = day.Activity

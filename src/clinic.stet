@@ -12,7 +12,8 @@ pub data Opening { room: Text, when: Recurrence, span: Span }
 
 pub data Block { surgeon: Text, room: Text, when: Recurrence, span: Span }
 
-// One patient's time in a room. Nothing here says who the patient was.
+// A case as it's logged, in a row of cases.csv. Nothing here says who the patient was. Within its
+// room's day it becomes a `Case`, which needs no room or date, and may gain a surgeon.
 pub data Visit { room: Text, date: Date, span: Span, surgeon: Text? = none }
 
 pub data Calibration { room: Text, date: Date, span: Span }

@@ -6,7 +6,8 @@ import ./span { Minute, Span, covers }
 // One occurrence of a surgeon's block.
 pub data Session { surgeon: Text, span: Span }
 
-// The time from a patient's entry to their exit.
+// The time from a patient's entry to their exit, within one room's day. The log's record of it,
+// which also has the room and the date, is a `clinic.Visit`.
 pub data Case { surgeon: Text?, span: Span }
 
 pub type Activity = in_block | spillover | turnover | idle

@@ -1,4 +1,4 @@
-// Lays a report out as plain text.
+// Lays out a report, or a report and its plan, as plain text.
 import unicode { Align }
 import ./block_use { BlockUse }
 import ./clinic { Block }
