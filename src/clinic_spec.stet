@@ -23,7 +23,7 @@ pub spec fn Clinic.hours_on(self, room: Str, date: Date) -> [Span] {
     .map(opening => opening.span)
 }
 
-pub spec fn Clinic.is_open(self, room: Str, date: Date, minute: Int) -> Bool {
+internal spec fn Clinic.is_open(self, room: Str, date: Date, minute: Int) -> Bool {
   any hours in @hours_on(room, date) { hours.start <= minute < hours.end }
 }
 

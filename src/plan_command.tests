@@ -2,7 +2,7 @@
 import server/scenarios { CommandResult, run_command }
 import ./records { Files }
 import ./test_support/command { expect_output, with_files }
-import ./test_support/csv_files { headers, room_x }
+import ./test_support/csv_files { headers }
 
 // Logs the same entries, exits and surgeons on each of these days of 2026.
 fn cases(days: Str, rows: [Str], room: Str = "Excimer") -> Text {

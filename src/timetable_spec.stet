@@ -99,7 +99,7 @@ spec fn PlannedBlock.holds_any(self, start: Int, end: Int) -> Bool {
 
 // Says whether the edge has all the steps that it needs, or its next is closed, taken or too close
 // to a colleague. No other spec function says why a step may be refused.
-spec fn PlannedBlock.is_served(
+pub spec fn PlannedBlock.is_served(
   self,
   edge: Edge,
   blocks: [PlannedBlock],
