@@ -145,7 +145,13 @@ internal fn Clinic.rooms(self) -> List<Room> {
     any room in rooms.values() { room.name == name }
   }
 
-  rooms.values()
+  // `rooms.values()` would copy every case.
+  spec values = rooms.values()
+  var ordered = List<Room>()
+  for (_, room) in rooms.into_list() { ordered.push(room) }
+
+  prove identical(ordered, values)
+  ordered
 }
 
 pub fn Room.has_session(self, block: Block, date: Date) -> Bool {
