@@ -187,17 +187,19 @@ fn advice_for(block: Block, history: History) -> BlockAdvice {
   claim result.block == block
   claim is_from_history(result, history.clinic, history.policy, history.period)
 
-  edges = history.sessions_that_count(block).map(at => {
+  rule = history.policy.trims
+  counted = history.sessions_that_count(block)
+  latest = counted.last_items(rule.lookback).map(at => {
     past = history.days[at]
     EmptyEdges.of_span(past.day, block.span, past.excuses.calibrations)
   })
 
-  prove edges == history_of(history.clinic, history.policy, block, history.period.dates())
-  rule = history.policy.trims
+  spec whole = history_of(history.clinic, history.policy, block, history.period.dates())
+  prove latest == whole.last_items(rule.lookback)
   BlockAdvice {
     block,
-    advice: trims.advise(block.span, edges, rule),
-    sessions_looked_at: min(edges.size, rule.lookback),
+    advice: trims.advise(block.span, latest, rule),
+    sessions_looked_at: latest.size,
   }
 }
 
