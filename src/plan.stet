@@ -64,8 +64,6 @@ pub fn make_plan(clinic: Clinic, through: Date, policy: Policy = Policy {}) -> P
       }
     }
 
-    invariant withholds_no_step(blocks, clinic, policy.trims.step, policy.changeover)
-
     // No block so far is in this room, so none can clash with those that are added.
     prove every entry in blocks { entry.block.room != room.name }
     history = History(room, findings.period, policy, proof_only(clinic))

@@ -85,6 +85,8 @@ pub proof fn growth_leaves_time_to_change_over(
       and plan.blocks.has(mine)
       and plan.blocks.has(other) {
     prove mine.coming_dates.has(date) and other.coming_dates.has(date)
+
+    // This is what `make_plan` claims of whole edges. The rest brings it down to two minutes.
     prove mine.keeps_clear_of(other, policy.changeover)
     prove mine.is_within_needs()
     prove mine.kept is some(kept)

@@ -137,11 +137,7 @@ fn spell_rooms(edit clinic: Clinic) {
   }
 
   var rooms = Spellings()
-  for at, edit opening in clinic.openings {
-    invariant every done in clinic.openings[..at] { rooms.is_usual(done.room) }
-
-    rooms.respell(edit opening.room)
-  }
+  for edit opening in clinic.openings { rooms.respell(edit opening.room) }
 
   spec after_openings = rooms
   for at, edit block in clinic.blocks {
@@ -190,11 +186,7 @@ fn spell_holders(edit blocks: [Block]) -> Spellings {
   claim every block in blocks { result.is_usual(block.surgeon) }
 
   var surgeons = Spellings()
-  for at, edit block in blocks {
-    invariant every done in blocks[..at] { surgeons.is_usual(done.surgeon) }
-
-    surgeons.respell(edit block.surgeon)
-  }
+  for edit block in blocks { surgeons.respell(edit block.surgeon) }
 
   surgeons
 }

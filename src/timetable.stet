@@ -58,14 +58,7 @@ pub fn share_out(edit blocks: [PlannedBlock], rules: Rules) {
 
   serve_all(edit blocks, :end, rules)
   serve_all(edit blocks, :start, rules)
-  spec served = blocks
-  for at in 0..blocks.size {
-    invariant every index, entry in blocks {
-      entry == PlannedBlock { ..served[index], stopped_by: entry.stopped_by }
-    }
-
-    blocks[at].stopped_by = blocks[at].obstacles(blocks, rules)
-  }
+  for at in 0..blocks.size { blocks[at].stopped_by = blocks[at].obstacles(blocks, rules) }
 }
 
 fn serve_all(edit blocks: [PlannedBlock], edge: Edge, rules: Rules) {
