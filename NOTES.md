@@ -40,6 +40,7 @@ None.
 - A surgeon may hold two rooms at once. Each is scored, and a case counts only toward its own room's block.
 - Notice is counted in calendar days. A release that's notified after its date is just late, and isn't refused.
 - A release that runs past its surgeon's block gives back just the part that they hold.
+- A surgeon who works in time that they released is still credited for it.
 - A case in a passed-over session can earn turnover in its surgeon's earlier block that day.
 - A spare minute that's both calibrated and released is reported as calibration.
 - A score of "-" means that no minute counted. The overall score comes from the total minutes, and isn't an average
